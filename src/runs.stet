@@ -1,0 +1,95 @@
+// Follows a pendulum at one step size, and collects the evidence about its motion.
+import ./cycles { Period }
+import ./pendulum { Pendulum }
+import ./swing { Push, Simulator, State, StepSize }
+
+// The motion is watched in stretches of this many pushes.
+pub const stretch_length = 256
+
+// The first stretch is always discarded, and a run that never settles stops after this many.
+const most_stretches = 24
+
+// Separation is judged over this many stretches at the end of the run.
+pub const judged_stretches = 8
+
+pub const tolerance = 1e-6
+const loose_tolerance = 1e-3
+
+// How far from the pendulum its twin starts.
+const nudge = 1e-8
+
+pub data Run {
+  step_size: StepSize,
+  discarded: Int,  // The number of pushes before the samples.
+  samples: List<State>,  // The state after each push of the last stretch.
+  growth: List<F64>,  // For each judged stretch, the mean of ln(separation's growth in one push).
+}
+
+// Returns the period, if the motion has settled into a stable cycle.
+pub fn Run.period(self) -> Period? {
+  claim if result is some(period) { cycles.smallest_period(@samples, tolerance) == period }
+
+  period = try cycles.smallest_period(@samples, tolerance)
+
+  // Just short of a doubling, a wobble dies away so slowly that it passes for the doubled cycle.
+  // So a cycle isn't trusted while a shorter one nearly fits.
+  if cycles.smallest_period(@samples, loose_tolerance) != period { return none }
+
+  // Just past a doubling, the motion can linger on the old cycle, which is no longer stable.
+  if try @growth.last() < 0.0 { period } else { none }
+}
+
+pub fn follow(pendulum: Pendulum, push: Push, step_size: StepSize) -> Run {
+  claim result.step_size == step_size
+
+  simulator = Simulator.new(pendulum, push, step_size)
+  var twins = Twins.new()
+  _ = twins.watch_stretch(simulator)
+
+  var run = Run { step_size, discarded: 0, samples: [], growth: [] }
+  for stretch in 1..most_stretches {
+    (samples, growth) = twins.watch_stretch(simulator)
+    run.discarded = stretch * stretch_length
+    run.samples = samples
+    run.growth.push(growth)
+    if run.growth.size > judged_stretches { _ = run.growth.remove(0) }
+    if run.period() is not none {
+      run.growth = [growth]  // The earlier stretches were early motion.
+      break
+    }
+  }
+
+  run
+}
+
+// The pendulum, and a twin that's a nudge away from it.
+type Twins { state: State, twin: State }
+
+fn Twins.new() -> Twins {
+  Twins { state: swing.start, twin: State { ..swing.start, angle: swing.start.angle + nudge } }
+}
+
+// Returns the stretch's samples and its growth.
+fn Twins.watch_stretch(edit self, simulator: Simulator) -> (List<State>, F64) {
+  var samples = List<State>(), total = 0.0
+  for _ in 0..stretch_length {
+    total += @take_push(simulator).ln()
+    samples.push(@state)
+  }
+
+  (samples, total / F64(stretch_length))
+}
+
+// Returns the factor by which the separation grew. The twin is then moved back to a nudge away, in
+// the same direction, since otherwise the separation would stop growing at the size of a swing.
+fn Twins.take_push(edit self, simulator: Simulator) -> F64 {
+  @state = simulator.after_push(@state)
+  twin = simulator.after_push(@twin)
+  factor = swing.distance(twin, @state) / nudge
+  @twin = State {
+    angle: @state.angle + swing.without_turns(twin.angle - @state.angle) / factor,
+    speed: @state.speed + (twin.speed - @state.speed) / factor,
+  }
+
+  factor
+}
