@@ -1,0 +1,72 @@
+// Decides whether a motion is repeating, chaotic or undecided.
+import ./cycles { Period }
+import ./pendulum { Pendulum }
+import ./runs { Run }
+import ./swing { Push }
+
+pub type Motion = repeating(Period) | chaotic | undecided
+
+// Separation counts as growing above this rate, which multiplies it by 13 in a stretch.
+pub const least_growth = 0.01
+
+// A verdict with its evidence. Only this module can make one, so the two always belong together.
+pub type Observation {
+  pub readonly push: Push,
+  pub readonly coarse: Run,
+  pub readonly fine: Run,
+  pub readonly motion: Motion,
+}
+  claim @coarse.step_size == :coarse and @fine.step_size == :fine
+  // A reported period is the smallest that repeats within tolerance, at both step sizes.
+  claim if @motion is :repeating(period) {
+    is_smallest_period(@coarse, period) and is_smallest_period(@fine, period)
+  }
+  // Motion is called chaotic only when separation keeps growing at both step sizes.
+  claim if @motion is :chaotic { grew_throughout(@coarse) and grew_throughout(@fine) }
+  // A motion that was seen to repeat is never called chaotic.
+  claim if @motion is :chaotic { never_repeats(@coarse) and never_repeats(@fine) }
+
+// The specs spell out the numbers that README.md promises, so that a change to one is noticed.
+spec fn is_smallest_period(run: Run, period: Int) -> Bool {
+  cycles.repeats(run.samples, period, 1e-6)
+    and every shorter in 1..period { not cycles.repeats(run.samples, shorter, 1e-6) }
+}
+
+spec fn never_repeats(run: Run) -> Bool {
+  every period in 1..=64 { not cycles.repeats(run.samples, period, 1e-6) }
+}
+
+spec fn grew_throughout(run: Run) -> Bool {
+  run.growth.size == 8 and every growth in run.growth { growth > 0.01 }
+}
+
+pub fn observe(pendulum: Pendulum, push: Push) -> Observation uses nothing {
+  claim result.push == push
+
+  coarse = runs.follow(pendulum, push, :coarse)
+  fine = runs.follow(pendulum, push, :fine)
+  Observation { push, motion: judge(coarse, fine), coarse, fine }
+}
+
+fn judge(coarse: Run, fine: Run) -> Motion {
+  claim every period: Period {
+    (result == :repeating(period)) == (coarse.period() == period and fine.period() == period)
+  }
+
+  claim (result is :chaotic)
+    == (grew_throughout(coarse)
+      and grew_throughout(fine)
+      and never_repeats(coarse)
+      and never_repeats(fine))
+
+  if coarse.period() is some(period) and fine.period() == period { return :repeating(period) }
+  if shows_chaos(coarse) and shows_chaos(fine) { :chaotic } else { :undecided }
+}
+
+fn shows_chaos(run: Run) -> Bool {
+  claim result == (grew_throughout(run) and never_repeats(run))
+
+  run.growth.size == runs.judged_stretches
+    and run.growth.all(growth => growth > least_growth)
+    and cycles.smallest_period(run.samples, runs.tolerance) is none
+}
