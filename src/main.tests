@@ -11,3 +11,40 @@ test "pendulum prints the student's equation" with scenarios {
     expect run_command("pendulum ada") == CommandResult { stdout: ada_heading }
   })
 }
+
+test "probe prints the verdict and its evidence" with scenarios {
+  evidence = """
+    Push 1.08000: period 2
+
+    steps per push  pushes discarded  period  separation rate  slowest stretch
+                64               256       2           -1.053           -1.053
+               128               256       2           -1.053           -1.053
+
+    after push      angle     speed
+           257  -0.356555  2.003898
+           258  -0.106687  1.906885
+
+    """
+
+  with_tool(() => {
+    expect run_command("probe ada 1.08") == CommandResult { stdout: "{ada_heading}\n{evidence}" }
+    expect run_command("probe ada 1.105").stdout.contains("Push 1.10500: chaotic\n")
+  })
+}
+
+fn refusal(message: Str) -> CommandResult {
+  CommandResult { exit_code: 2, stderr: "chaoslab: {message}\n" }
+}
+
+test "a push that can't be simulated as it's written is refused" with scenarios {
+  with_tool(() => {
+    for push in ["-0.1", "3.00001"] {
+      expect run_command("probe ada {push}") == refusal("PUSH: must be from 0 to 3 (see --help)")
+    }
+
+    for push in ["1.000001", "nan", "hard"] {
+      expect run_command("probe ada {push}")
+        == refusal("PUSH has to be a number with at most 5 decimal places (see --help)")
+    }
+  })
+}

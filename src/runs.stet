@@ -39,6 +39,9 @@ pub fn Run.period(self) -> Period? {
   if try @growth.last() < 0.0 { period } else { none }
 }
 
+// Returns how quickly nearby starts separate: an estimate of the Lyapunov exponent, per push.
+pub fn Run.mean_growth(self) -> F64 { @growth.sum() / F64(@growth.size) }
+
 pub fn follow(pendulum: Pendulum, push: Push, step_size: StepSize) -> Run {
   claim result.step_size == step_size
 
