@@ -1,0 +1,51 @@
+// Sweeps the push strength over a range.
+import parallel
+import ./motions { Motion }
+import ./pendulum { Pendulum }
+import ./swing { Push, Strength }
+
+pub type Step = Strength where it > 0, "must be above 0"
+
+pub data Range { from: Push, to: Push, step: Step } where from <= to
+
+// Every student's road to chaos lies inside this range.
+pub const class_range = Range { from: 1.04, to: 1.11, step: 0.001 }
+
+// Returns the smallest round step that crosses the range in about a screenful or two.
+pub fn round_step(from: Push, to: Push) -> Step {
+  steps: [Step] = [
+    0.00001, 0.00002, 0.00005, 0.0001, 0.0002, 0.0005, 0.001, 0.002, 0.005, 0.01, 0.02,
+  ]
+  steps.first_where(step => to - from <= step * 80) else 0.05
+}
+
+pub fn Range.pushes(self) -> List<Push> {
+  // The sweep begins at `from`, skips no step, and stops at the last one that isn't past `to`.
+  claim every i, push in result { push.units == @from.units + i * @step.units and push <= @to }
+  claim @from.units + result.size * @step.units > @to.units
+
+  count = (@to - @from).units / @step.units + 1
+  var pushes = List<Push>()
+  for i in 0..count { pushes.push(@from + @step * i) }
+  pushes
+}
+
+// What a diagram needs to know about one push.
+pub data Row { push: Push, motion: Motion, growth: F64, angles: List<F64> }
+
+// Every push begins from the same start, so a row doesn't depend on the others.
+pub fn sweep(pendulum: Pendulum, range: Range) -> List<Row> {
+  parallel.map(range.pushes(), push => row_at(pendulum, push))
+}
+
+fn row_at(pendulum: Pendulum, push: Push) -> Row {
+  observation = motions.observe(pendulum, push)
+  run = observation.fine
+  count = if observation.motion is :repeating(period) { period } else { run.samples.size }
+  Row {
+    push,
+    motion: observation.motion,
+    growth: run.mean_growth(),
+    angles: run.samples[..count].map(sample => sample.angle),
+  }
+}
