@@ -1,21 +1,51 @@
 // Reads the command line and prints the result. No other module uses a port.
 import cli
 import io
+import ./diagram
 import ./motions
 import ./pendulum { Account }
 import ./report
+import ./sweeps { Range }
 import ./swing { Push }
 
 // Explores the road to chaos of a driven pendulum. Each account name has its own pendulum.
 type Command =
   | pendulum(account: Account)           // print a student's pendulum
+  | diagram(account: Account, Sweep)     // sweep the push, and draw the branching diagram
   | probe(account: Account, push: Push)  // classify the motion at one push, with the evidence
 
+data Sweep {
+  from: Push?,  // the weakest push. With no range, the sweep covers the road to chaos
+  to: Push?,  // the strongest push
+  step: sweeps.Step?,  // the gap between pushes, or else a round one that gives up to 81 lines
+  width: diagram.Width = diagram.default_width,  // how many columns the plot has
+}
+  where (from is none) == (to is none), "give both --from and --to, or neither",
+    (from else 0) <= (to else 0), "--from is above --to"
+
 Command is cli.Cli
+
+Sweep is cli.Cli {
+  from as "--from PUSH", to as "--to PUSH", step as "--step PUSH"
+}
+
+fn Sweep.range(self, variant: pendulum.Pendulum) -> Range {
+  if @from is some(from) and @to is some(to) {
+    return Range { from, to, step: @step else sweeps.round_step(from, to) }
+  }
+
+  road = sweeps.road_to_chaos(variant)
+  Range { ..road, step: @step else road.step }
+}
 
 fn run(command: Command) -> Text {
   match command {
     :pendulum(account) => report.heading(account)
+    :diagram(account, sweep) => {
+      variant = pendulum.for_account(account)
+      rows = sweeps.sweep(variant, sweep.range(variant))
+      "{report.heading(account)}\n{diagram.draw(rows, sweep.width)}"
+    }
     :probe(account, push) => {
       observation = motions.observe(pendulum.for_account(account), push)
       "{report.heading(account)}\n{report.evidence(observation)}"

@@ -48,3 +48,25 @@ test "a push that can't be simulated as it's written is refused" with scenarios 
     }
   })
 }
+
+test "diagram draws the range that's asked for" with scenarios {
+  with_tool(() => {
+    run = run_command("diagram ada --from 1.07 --to 1.09 --step 0.01 --width 30")
+    expect run.exit_code == 0 and run.stdout.starts_with(ada_heading)
+    rows = run.stdout.lines().filter(line => line.starts_with("1."))
+    expect rows.map(row => "{row[..7]} {row[41..]}")
+      == ["1.07000 period 1   -0.090", "1.08000 period 2   -1.053", "1.09000 chaotic    +0.185"]
+  })
+}
+
+test "a sweep that makes no sense is refused" with scenarios {
+  with_tool(() => {
+    expect run_command("diagram ada --from 1.1 --to 1")
+      == refusal("--from is above --to (see --help)")
+    expect run_command("diagram ada --from 1")
+      == refusal("give both --from and --to, or neither (see --help)")
+    expect run_command("diagram ada --step 0") == refusal("--step: must be above 0 (see --help)")
+    expect run_command("diagram ada --width 23")
+      == refusal("--width: must be from 24 to 1000 (see --help)")
+  })
+}

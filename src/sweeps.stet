@@ -9,7 +9,7 @@ pub type Step = Strength where it > 0, "must be above 0"
 pub data Range { from: Push, to: Push, step: Step } where from <= to
 
 // Every student's road to chaos lies inside this range.
-pub const class_range = Range { from: 1.04, to: 1.11, step: 0.001 }
+pub const class_range = Range { from: 1.04, to: 1.11, step: 0.0005 }
 
 // Returns the smallest round step that crosses the range in about a screenful or two.
 pub fn round_step(from: Push, to: Push) -> Step {
@@ -48,4 +48,22 @@ fn row_at(pendulum: Pendulum, push: Push) -> Row {
     growth: run.mean_growth(),
     angles: run.samples[..count].map(sample => sample.angle),
   }
+}
+
+// Returns the weakest push in the class's range whose motion is chaotic.
+pub fn first_chaos(pendulum: Pendulum) -> Push? {
+  claim if result is some(push) { motions.observe(pendulum, push).motion is :chaotic }
+
+  for push in class_range.pushes() {
+    if motions.observe(pendulum, push).motion is :chaotic { return push }
+  }
+
+  none
+}
+
+// Returns a range from just before the first doubling to just inside chaos. Further on, the swings
+// are so wide that they would squeeze the branches into a few columns.
+pub fn road_to_chaos(pendulum: Pendulum) -> Range {
+  chaos = first_chaos(pendulum) else return class_range
+  Range { from: chaos - 0.022, to: chaos + 0.006, step: class_range.step }
 }

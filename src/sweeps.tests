@@ -3,7 +3,7 @@ expect Range { from: 1.0, to: 1.25, step: 0.1 }.pushes() == [1.0, 1.1, 1.2]
 expect Range { from: 3, to: 3, step: 1000 }.pushes() == [3]
 expect Range { from: 0, to: 3, step: 0.00001 }.pushes().size == 300_001
 
-expect round_step(class_range.from, class_range.to) == class_range.step
+expect round_step(1.04, 1.11) == 0.001
 expect round_step(1.08, 1.084) == 0.00005
 
 test "a round step gives from 32 to 81 rows, unless the range is too narrow" (a: Push, b: Push) {
@@ -23,4 +23,12 @@ test "a push gets the same row in any sweep, and the same verdict as when it's p
     expect sweep(variant, Range { from: row.push, to: row.push, step: 1 }) == [row]
     expect motions.observe(variant, row.push).motion == row.motion
   }
+}
+
+test "the road to chaos runs from period 1 to just past the first chaotic push" {
+  set_time_limit(120s)
+  textbook = Pendulum { damping: 0.5, rhythm: 0.666667 }  // Its chaos begins at 1.0829.
+  road = road_to_chaos(textbook)
+  expect road == Range { from: 1.061, to: 1.089, step: 0.0005 }
+  expect motions.observe(textbook, road.from).motion == :repeating(1)
 }

@@ -26,3 +26,13 @@ expect_text out "0.503833 angle'"
 
 expect_exit 2 pendulum ' '
 expect_text err ACCOUNT
+
+# The default diagram shows the whole road, fits 80 columns, and is the same every time.
+expect_exit 0 diagram ada
+for motion in 'period 1 ' 'period 2 ' 'period 4 ' 'period 8 ' chaotic; do
+  expect_text out "$motion"
+done
+awk 'length > 80 { print "too wide: " $0; exit 1 }' out
+mv out first
+expect_exit 0 diagram ada
+diff first out
