@@ -1,10 +1,12 @@
 // Reads the command line and prints the result. No other module uses a port.
 import cli
 import io
+import ./answers
 import ./diagram
 import ./motions
 import ./pendulum { Account }
 import ./report
+import ./roster
 import ./sweeps { Range }
 import ./swing { Push }
 
@@ -13,6 +15,7 @@ type Command =
   | pendulum(account: Account)           // print a student's pendulum
   | diagram(account: Account, Sweep)     // sweep the push, and draw the branching diagram
   | probe(account: Account, push: Push)  // classify the motion at one push, with the evidence
+  | answers(roster: cli.FileOrDash)      // print the answer table for a file of account names
 
 data Sweep {
   from: Push?,  // the weakest push. With no range, the sweep covers the road to chaos
@@ -38,6 +41,12 @@ fn Sweep.range(self, variant: pendulum.Pendulum) -> Range {
   Range { ..road, step: @step else road.step }
 }
 
+fn read_roster(file: cli.FileOrDash) -> List<Account> {
+  reader = io.reader_or_stdin(file.path())
+  text = reader.read_all().into_text() else fail roster.Problem.not_utf8
+  roster.parse(text)
+}
+
 fn run(command: Command) -> Text {
   match command {
     :pendulum(account) => report.heading(account)
@@ -50,12 +59,13 @@ fn run(command: Command) -> Text {
       observation = motions.observe(pendulum.for_account(account), push)
       "{report.heading(account)}\n{report.evidence(observation)}"
     }
+    :answers(file) => answers.for_class(read_roster(file))
   }
 }
 
 fn main() -> u8 {
   command = cli.read<Command>("chaoslab") catch e { return cli.report(e) }
-  output = run(command)
+  output = run(command) catch e { return io.report(2, "chaoslab: {e}") }
   io.with_stdout(add => add(output)) catch e {
     return io.report(3, "chaoslab: the output is incomplete: {e}")
   }

@@ -1,5 +1,5 @@
 // These tests run the real main on a simulated machine.
-import server/scenarios { CommandResult, run_command }
+import server/scenarios { CommandResult, run_command, write_file }
 
 fn with_tool(scene: fn()) { scenarios.run(main, autostart: false, scene) }
 
@@ -68,5 +68,20 @@ test "a sweep that makes no sense is refused" with scenarios {
     expect run_command("diagram ada --step 0") == refusal("--step: must be above 0 (see --help)")
     expect run_command("diagram ada --width 23")
       == refusal("--width: must be from 24 to 1000 (see --help)")
+  })
+}
+
+test "a roster that can't be used is refused before any work is done" with scenarios {
+  with_tool(() => {
+    expect run_command("answers class") == refusal("\"class\": no such file or folder")
+
+    write_file("class", [0xff, '\n'])
+    expect run_command("answers class") == refusal("the roster isn't UTF-8 text")
+
+    expect run_command("answers -", input: "") == refusal("the roster has no account names")
+    expect run_command("answers -", input: "ada\nAda\n")
+      == refusal("lines 1 and 2 of the roster are the same account")
+    expect run_command("answers -", input: "ada\t12\n")
+      == refusal("line 1 of the roster has a tab or another control character")
   })
 }

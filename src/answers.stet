@@ -1,0 +1,63 @@
+// The teacher's answer table.
+import parallel
+import unicode
+import ./doublings { Doubling }
+import ./motions { Observation }
+import ./pendulum { Account, Pendulum }
+import ./report
+import ./sweeps
+
+data Answer {
+  account: Account,
+  variant: Pendulum,
+  cascade: List<Doubling>,
+  first_chaos: Observation?,
+}
+
+pub fn for_class(accounts: [Account]) -> Text { format(parallel.map(accounts, a => solve(a))) }
+
+fn solve(account: Account) -> Answer {
+  claim result.account == account and result.variant == pendulum.for_account(account)
+
+  variant = pendulum.for_account(account)
+  Answer {
+    account,
+    variant,
+    cascade: doublings.cascade(variant),
+    first_chaos: sweeps.first_chaos(variant).map(push => motions.observe(variant, push)),
+  }
+}
+
+const legend = """
+  1 -> 2   the period is 1 at the first push and 2 at the second, and undecided in between
+  ratio    how many times longer period 2 lasts than period 4 (Feigenbaum's constant is 4.669)
+  chaos    the first chaotic push in the student's diagram. A finer sweep may find an earlier one
+  rates    how quickly nearby starts separate there, per push, at the coarse and fine step sizes
+
+  """
+
+fn format(answers: [Answer]) -> Text {
+  var header: List<Text> = ["account", "damping", "rhythm"]
+  for period in doublings.periods { header.push("{period} -> {2 * period}") }
+  header.append(["ratio", "chaos", "rates"])
+
+  rows = [header] + answers.map(answer => answer.cells())
+  "{unicode.format_table(rows, [])}\n{legend}"
+}
+
+fn Answer.cells(self) -> List<Text> {
+  var cells: List<Text> = [@account, "{@variant.damping}", "{@variant.rhythm}"]
+  for i in 0..doublings.periods.size {
+    cells.push(@cascade.get(i).map(found => "{found.low}-{found.high}") else "undecided")
+  }
+
+  cells.push(doublings.ratio(@cascade).map(ratio => ratio.to_fixed(1)) else "-")
+  if @first_chaos is some(chaos) {
+    rates = [chaos.coarse, chaos.fine].map(run => report.rate(run.mean_growth()))
+    cells.append(["{chaos.push}", rates.join(" ")])
+  } else {
+    cells.append(["undecided", "-"])
+  }
+
+  cells
+}
