@@ -86,8 +86,8 @@ fn Twins.watch_stretch(edit self, simulator: Simulator) -> (List<State>, F64) {
 // Returns the factor by which the separation grew. The twin is then moved back to a nudge away, in
 // the same direction, since otherwise the separation would stop growing at the size of a swing.
 fn Twins.take_push(edit self, simulator: Simulator) -> F64 {
-  @state = simulator.after_push(@state)
-  twin = simulator.after_push(@twin)
+  [state, twin] = simulator.after_push([@state, @twin])
+  @state = state
   factor = swing.distance(twin, @state) / nudge
   @twin = State {
     angle: @state.angle + swing.without_turns(twin.angle - @state.angle) / factor,

@@ -1,4 +1,5 @@
 // Simulates a pendulum, one push at a time.
+import arrays
 import math { pi, tau }
 import ./pendulum { Pendulum }
 
@@ -43,20 +44,29 @@ pub fn Simulator.new(pendulum: Pendulum, push: Push, step_size: StepSize) -> Sim
   }
 }
 
-// Returns the state one whole push later.
-pub fn Simulator.after_push(self, before: State) -> State {
-  var state = before
-  for step in 0..@torques.size / 2 { state = @after_step(state, step) }
-  State { angle: without_turns(state.angle), speed: state.speed }
+// Returns two states one whole push later. They don't affect each other, but most of the time goes
+// in waiting for each sine, so the processor can work on both at once.
+pub fn Simulator.after_push(self, before: [State; 2]) -> [State; 2] {
+  var states = before
+  for step in 0..@torques.size / 2 { states = @after_step(states, step) }
+  arrays.map(states, state => State { ..state, angle: without_turns(state.angle) })
 }
 
 // Takes one step by the classical Runge-Kutta method.
-fn Simulator.after_step(self, state: State, step: Int) -> State {
-  a = @rate(state, @torques[2 * step])
-  b = @rate(state.moved(a, @step / 2.0), @torques[2 * step + 1])
-  c = @rate(state.moved(b, @step / 2.0), @torques[2 * step + 1])
-  d = @rate(state.moved(c, @step), @torques[2 * step + 2])
-  state.moved(a.moved(b, 2.0).moved(c, 2.0).moved(d, 1.0), @step / 6.0)
+fn Simulator.after_step(self, states: [State; 2], step: Int) -> [State; 2] {
+  a = @rates(states, @torques[2 * step])
+  b = @rates(moved(states, a, @step / 2.0), @torques[2 * step + 1])
+  c = @rates(moved(states, b, @step / 2.0), @torques[2 * step + 1])
+  d = @rates(moved(states, c, @step), @torques[2 * step + 2])
+  moved(states, moved(moved(moved(a, b, 2.0), c, 2.0), d, 1.0), @step / 6.0)
+}
+
+fn Simulator.rates(self, states: [State; 2], torque: F64) -> [State; 2] {
+  [@rate(states[0], torque), @rate(states[1], torque)]
+}
+
+fn moved(states: [State; 2], rates: [State; 2], time: F64) -> [State; 2] {
+  [states[0].moved(rates[0], time), states[1].moved(rates[1], time)]
 }
 
 // The equation of motion, which gives how fast each part of the state changes.
