@@ -50,3 +50,13 @@ test "the textbook pendulum's brackets hold the pushes where its cycles lose sta
   expect ratio(found) is some(measured) and measured.is_near(4.67, 0.05)
   expect ratio(found[..2]) is none
 }
+
+test "even the most unusual pendulums show the whole road in their default diagram" {
+  set_time_limit(120s)
+  variant = Pendulum { damping: each(0.495, 0.505), rhythm: each(0.664, 0.669) }
+  found = cascade(variant)
+  road = sweeps.road_to_chaos(variant)
+  expect found.size == 4
+  expect road != sweeps.class_range
+  expect road.from < found[0].low and found[3].high < road.to
+}
