@@ -1,5 +1,5 @@
 // These tests run the real main on a simulated machine.
-import server/scenarios { CommandResult, run_command, write_file }
+import server/scenarios { CommandResult, run_command, start_command, write_file }
 
 fn with_tool(scene: fn()) { scenarios.run(main, autostart: false, scene) }
 
@@ -83,5 +83,13 @@ test "a roster that can't be used is refused before any work is done" with scena
       == refusal("lines 1 and 2 of the roster are the same account")
     expect run_command("answers -", input: "ada\t12\n")
       == refusal("line 1 of the roster has a tab or another control character")
+  })
+}
+
+test "a reader that goes away ends the tool quietly" with scenarios {
+  with_tool(() => {
+    process = start_command("pendulum ada")
+    process.close_output()
+    expect process.wait_for_exit(1m) == 141
   })
 }

@@ -35,6 +35,11 @@ pub data Row { push: Push, motion: Motion, growth: F64, angles: List<F64> }
 
 // Every push begins from the same start, so a row doesn't depend on the others.
 pub fn sweep(pendulum: Pendulum, range: Range) -> List<Row> {
+  claim result.size == range.pushes().size
+  claim every i, row in result {
+    row.push == range.pushes()[i] and row.motion == motions.observe(pendulum, row.push).motion
+  }
+
   parallel.map(range.pushes(), push => row_at(pendulum, push))
 }
 
