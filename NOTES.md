@@ -13,3 +13,18 @@
 5. Where the answer table says that a period doubles, I find that period at the low end and twice
    that period at the high end.
 6. A push gets the same verdict in every command, whatever else was swept with it.
+
+## Other rules
+- Case, outer spaces and the way an accent is typed don't change an account. A blank name, or one with
+  a control character, is refused.
+- Damping is from 0.495 to 0.505, and the rhythm is from 0.664 to 0.669.
+- A push is from 0 to 3, with at most five decimal places. The step sizes can't follow a much
+  stronger one.
+- `--from` and `--to` go together. Without them, a diagram runs by steps of 0.0005, from 0.022 below
+  the first chaotic push to 0.006 above it. That push is looked for from 1.04 to 1.11.
+- A diagram's axis fits its own samples, so two diagrams may have different scales. Its points and
+  rates come from the run with 128 steps.
+- The answer table keeps the roster's order. A doubling that isn't found is shown as undecided, and so
+  are those after it.
+- Blank lines in a roster are skipped. A roster that's empty, or names an account twice, is refused.
+- The exit code is 2 for a bad command line or roster, and 3 if the output couldn't be written.
