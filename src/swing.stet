@@ -1,5 +1,4 @@
 // Simulates a pendulum, one push at a time.
-import arrays
 import math { pi, tau }
 import ./pendulum { Pendulum }
 
@@ -49,7 +48,8 @@ pub fn Simulator.new(pendulum: Pendulum, push: Push, step_size: StepSize) -> Sim
 pub fn Simulator.after_push(self, before: [State; 2]) -> [State; 2] {
   var states = before
   for step in 0..@torques.size / 2 { states = @after_step(states, step) }
-  arrays.map(states, state => State { ..state, angle: without_turns(state.angle) })
+  for edit state in states { state.angle = without_turns(state.angle) }
+  states
 }
 
 // Takes one step by the classical Runge-Kutta method.
