@@ -25,12 +25,26 @@ pub type Observation {
   claim if @motion is :chaotic { grew_throughout(@coarse) and grew_throughout(@fine) }
   // A motion that was seen to repeat is never called chaotic.
   claim if @motion is :chaotic { never_repeats(@coarse) and never_repeats(@fine) }
+  // These two go both ways, so a verdict is neither guessed nor withheld. The rest is undecided.
+  claim every period: Period {
+    (@motion == :repeating(period)) == (settled_on(@coarse, period) and settled_on(@fine, period))
+  }
+  claim (@motion is :chaotic) == (is_chaotic(@coarse) and is_chaotic(@fine))
 
 // The specs spell out the numbers that README.md promises, so that a change to one is noticed.
 spec fn is_smallest_period(run: Run, period: Int) -> Bool {
   cycles.repeats(run.samples, period, 1e-6)
     and every shorter in 1..period { not cycles.repeats(run.samples, shorter, 1e-6) }
 }
+
+spec fn settled_on(run: Run, period: Int) -> Bool {
+  is_smallest_period(run, period)
+    and (every shorter in 1..period { not cycles.repeats(run.samples, shorter, 1e-3) })
+    and run.growth.last() is some(growth)
+    and growth < 0.0
+}
+
+spec fn is_chaotic(run: Run) -> Bool { grew_throughout(run) and never_repeats(run) }
 
 spec fn never_repeats(run: Run) -> Bool {
   every period in 1..=64 { not cycles.repeats(run.samples, period, 1e-6) }
@@ -50,21 +64,17 @@ pub fn observe(pendulum: Pendulum, push: Push) -> Observation uses nothing {
 
 fn judge(coarse: Run, fine: Run) -> Motion {
   claim every period: Period {
-    (result == :repeating(period)) == (coarse.period() == period and fine.period() == period)
+    (result == :repeating(period)) == (settled_on(coarse, period) and settled_on(fine, period))
   }
 
-  claim (result is :chaotic)
-    == (grew_throughout(coarse)
-      and grew_throughout(fine)
-      and never_repeats(coarse)
-      and never_repeats(fine))
+  claim (result is :chaotic) == (is_chaotic(coarse) and is_chaotic(fine))
 
   if coarse.period() is some(period) and fine.period() == period { return :repeating(period) }
   if shows_chaos(coarse) and shows_chaos(fine) { :chaotic } else { :undecided }
 }
 
 fn shows_chaos(run: Run) -> Bool {
-  claim result == (grew_throughout(run) and never_repeats(run))
+  claim result == is_chaotic(run)
 
   run.growth.size == runs.judged_stretches
     and run.growth.all(growth => growth > least_growth)
