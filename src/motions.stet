@@ -55,7 +55,10 @@ spec fn grew_throughout(run: Run) -> Bool {
 }
 
 pub fn observe(pendulum: Pendulum, push: Push) -> Observation uses nothing {
+  // Both runs are of the pendulum and the push that were asked for.
   claim result.push == push
+  claim identical(result.coarse, runs.follow(pendulum, push, :coarse))
+  claim identical(result.fine, runs.follow(pendulum, push, :fine))
 
   coarse = runs.follow(pendulum, push, :coarse)
   fine = runs.follow(pendulum, push, :fine)

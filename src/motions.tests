@@ -18,6 +18,46 @@ test "a pendulum that goes over the top once per push is repeating" {
   expect observe(textbook, 1.4).motion == :repeating(1)
 }
 
+// The periods, rates and states in the next two tests come from a separate program. It took 1,000
+// steps per push by the 3/8 rule, and measured separation by the linearized equation, with no twin.
+const ada = Pendulum { damping: 0.503833, rhythm: 0.666382 }
+
+fn at(angle: F64, speed: F64) -> State { State { angle, speed } }
+
+test "up to the strongest push, both runs find the cycle that a separate program finds" {
+  // Where a row has two states, they're on a cycle and on its mirror image. The step size decides
+  // which of those a run lands on, in the separate program too.
+  cycles_found: List<(Push, Period, F64, List<State>)> = [
+    (1.6, 3, -1.056, [at(1.336736, 1.865443)]),
+    (1.85, 2, -0.139, [at(0.788888, 0.380819), at(0.422322, 2.637543)]),
+    (2.15, 1, -0.974, [at(0.199557, 2.244505)]),
+    (2.5, 1, -1.874, [at(-0.436463, 2.855526)]),
+    (2.8, 3, -0.112, [at(-3.000797, 1.710065)]),
+    (3, 1, -2.376, [at(0.435247, 3.217127), at(1.327270, 1.060941)]),
+  ]
+
+  (push, period, rate, states) = cycles_found[each(0..6)]
+  observation = observe(ada, push)
+  expect observation.motion == :repeating(period)
+  for run in [observation.coarse, observation.fine] {
+    expect run.mean_growth().is_near(rate, 0.02)
+    cycle = run.samples[..period]
+    expect cycle.any(sample => states.any(state => swing.distance(sample, state) < 1e-3))
+  }
+}
+
+test "both runs of a chaotic motion separate at the rate that a separate program finds" {
+  rates: List<(Push, F64)> = [(1.09, 0.194), (1.105, 0.714), (1.75, 1.182), (2.9, 1.070)]
+  (push, rate) = rates[each(0..4)]
+  observation = observe(ada, push)
+  expect observation.motion == :chaotic
+
+  // Two programs follow different chaotic paths, so their averages agree only roughly.
+  for run in [observation.coarse, observation.fine] {
+    expect run.mean_growth().is_near(rate, 0.1 * rate)
+  }
+}
+
 test "right at a doubling, the motion is undecided" {
   expect observe(textbook, 1.06637).motion == :undecided  // The cycle loses stability at 1.066374.
 }

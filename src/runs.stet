@@ -44,6 +44,14 @@ pub fn Run.mean_growth(self) -> F64 { @growth.sum() / F64(@growth.size) }
 
 pub fn follow(pendulum: Pendulum, push: Push, step_size: StepSize) -> Run {
   claim result.step_size == step_size
+  claim before Simulator.new(simulated, strength, size) {
+    simulated == pendulum and strength == push and size == step_size
+  }
+
+  // Early motion is always discarded, and a run only stops early once it has settled.
+  claim result.samples.size == 256 and 256 <= result.discarded <= 23 * 256
+  claim if result.period() is none { result.discarded == 23 * 256 and result.growth.size == 8 }
+  claim if result.period() is not none { result.growth.size == 1 }
 
   simulator = Simulator.new(pendulum, push, step_size)
   var twins = Twins.new()
@@ -51,6 +59,10 @@ pub fn follow(pendulum: Pendulum, push: Push, step_size: StepSize) -> Run {
 
   var run = Run { step_size, discarded: 0, samples: [], growth: [] }
   for stretch in 1..most_stretches {
+    // The run hasn't settled yet, and holds only its latest stretches.
+    invariant run.period() is none and run.growth.size == min(stretch - 1, 8)
+    invariant run.discarded == (stretch - 1) * 256 and (stretch == 1 or run.samples.size == 256)
+
     (samples, growth) = twins.watch_stretch(simulator)
     run.discarded = stretch * stretch_length
     run.samples = samples

@@ -24,6 +24,32 @@ test "a run that never settles keeps only its last stretches" {
   expect run.growth.size == 8 and run.growth.all(growth => growth > 0.5)
 }
 
+test "the samples are the states that follow the discarded pushes" {
+  push: Push = each(0.5, 1.066, 1.105, 3)
+  step_size = each(StepSize.all)
+  run = follow(even, push, step_size)
+
+  simulator = Simulator.new(even, push, step_size)
+  var state = State { angle: 0.0, speed: 1.9 }, states = List<State>()
+  for _ in 0..run.discarded + 256 {
+    state = simulator.after_push([state, state])[0]
+    states.push(state)
+  }
+
+  expect run.samples == states[run.discarded..]
+}
+
+test "separation is judged over the last 8 stretches, or the last one if the run settled" {
+  push: Push = each(1.066, 1.105)
+  run = follow(even, push, :coarse)
+
+  simulator = Simulator.new(even, push, :coarse)
+  var twins = Twins.new(), growth = List<F64>()
+  for _ in 0..run.discarded / 256 + 1 { growth.push(twins.watch_stretch(simulator).1) }
+
+  expect run.growth == growth.last_items(if push == 1.066 { 1 } else { 8 })
+}
+
 fn wobbling(size: F64, growth: F64) -> Run {
   samples = List.filled_by(256, i => State { angle: 0.0, speed: F64(i % 2) * size })
   Run { step_size: :coarse, discarded: 256, samples, growth: [growth] }

@@ -24,6 +24,36 @@ test "the step sizes differ, but agree closely over a push of any strength" (pus
   expect 0.0 < gap < 0.01
 }
 
+// Solves README.md's equation for one push by the midpoint method, sharing no code with Simulator.
+fn plain_push(pendulum: Pendulum, push: Push, before: State) -> State {
+  (damping, rhythm) = (F64(pendulum.damping), F64(pendulum.rhythm))
+  steps = 20_000
+  step = 2.0 * pi / rhythm / F64(steps)
+  var angle = before.angle, speed = before.speed
+  for i in 0..steps {
+    time = F64(i) * step
+    half_angle = angle + step / 2.0 * speed
+    half_speed =
+      speed + step / 2.0 * (F64(push) * (rhythm * time).cos() - damping * speed - angle.sin())
+    torque = F64(push) * (rhythm * (time + step / 2.0)).cos()
+    angle += step * half_speed
+    speed += step * (torque - damping * half_speed - half_angle.sin())
+  }
+
+  State { angle, speed }
+}
+
+test "any pendulum follows its equation, at any push" (pendulum: Pendulum, push: Push) {
+  starts = [start, State { angle: -1.0, speed: 0.5 }]
+  coarse = Simulator.new(pendulum, push, :coarse).after_push(starts)
+  fine = Simulator.new(pendulum, push, :fine).after_push(starts)
+  for i, before in starts {
+    expected = plain_push(pendulum, push, before)
+    expect distance(coarse[i], expected) < 1e-2
+    expect distance(fine[i], expected) < 1e-3
+  }
+}
+
 test "distance counts both angle and speed, and goes the short way around" {
   origin = State { angle: 0.0, speed: 0.0 }
   expect distance(origin, State { angle: 0.3, speed: -0.4 }).is_near(0.5, 1e-12)
