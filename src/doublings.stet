@@ -25,6 +25,18 @@ pub fn cascade(pendulum: Pendulum) -> List<Doubling> {
       and doubling.low < doubling.high
   }
 
+  // Every push inside a bracket is undecided, as the answer table's legend says.
+  claim every doubling in result {
+    every between: Push {
+      if doubling.low < between < doubling.high {
+        motions.observe(pendulum, between).motion is :undecided
+      }
+    }
+  }
+
+  // Each doubling comes at a stronger push than the one before.
+  claim every i in 1..result.size { result[i - 1].high <= result[i].low }
+
   var found = List<Doubling>(), range = sweeps.class_range
   for period in periods {
     doubling = find(period, range, push => motions.observe(pendulum, push).motion) else break

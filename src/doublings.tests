@@ -34,6 +34,17 @@ test "a stray undecided push isn't taken for the end of the cycle" {
   expect found == Doubling { period: 2, low: 1.05, high: 1.05001 }
 }
 
+test "the ratio compares periods 2 and 4, from the middles of their brackets" {
+  found = [
+    Doubling { period: 1, low: 0.99, high: 1.01 },
+    Doubling { period: 2, low: 1.28, high: 1.32 },
+    Doubling { period: 4, low: 1.37, high: 1.43 },
+    Doubling { period: 8, low: 1.44, high: 1.46 },
+  ]
+
+  expect ratio(found[..each(3, 4)]) is some(measured) and measured.is_near(3.0, 1e-9)
+}
+
 test "the textbook pendulum's brackets hold the pushes where its cycles lose stability" {
   set_time_limit(120s)
 
@@ -58,5 +69,6 @@ test "even the most unusual pendulums show the whole road in their default diagr
   road = sweeps.road_to_chaos(variant)
   expect found.size == 4
   expect road != sweeps.class_range
+  expect road.from >= 1.04  // Weaker pushes aren't searched for the first chaotic one.
   expect road.from < found[0].low and found[3].high < road.to
 }

@@ -55,11 +55,29 @@ fn row_at(pendulum: Pendulum, push: Push) -> Row {
   }
 }
 
+// Whether a sweep of the class's range visits this push: from 1.04 to 1.11, by steps of 0.0005.
+pub spec fn is_searched(push: Push) -> Bool { 1.04 <= push <= 1.11 and push.units % 50 == 0 }
+
 // Returns the weakest push in the class's range whose motion is chaotic.
 pub fn first_chaos(pendulum: Pendulum) -> Push? {
-  claim if result is some(push) { motions.observe(pendulum, push).motion is :chaotic }
+  claim if result is some(push) {
+    is_searched(push) and motions.observe(pendulum, push).motion is :chaotic
+  }
 
-  for push in class_range.pushes() {
+  // No chaotic push is passed over, so the result is none only if there isn't one.
+  claim every push: Push {
+    if is_searched(push) and motions.observe(pendulum, push).motion is :chaotic {
+      result is some(first) and first <= push
+    }
+  }
+
+  for done, push in class_range.pushes() {
+    invariant every earlier: Push {
+      if is_searched(earlier) and earlier.units < 104_000 + 50 * done {
+        motions.observe(pendulum, earlier).motion is not :chaotic
+      }
+    }
+
     if motions.observe(pendulum, push).motion is :chaotic { return push }
   }
 
@@ -69,6 +87,18 @@ pub fn first_chaos(pendulum: Pendulum) -> Push? {
 // Returns a range from just before the first doubling to just inside chaos. Further on, the swings
 // are so wide that they would squeeze the branches into a few columns.
 pub fn road_to_chaos(pendulum: Pendulum) -> Range {
+  // The diagram has a line for the answer table's first chaotic push.
+  claim if first_chaos(pendulum) is some(chaos) { result.pushes().has(chaos) }
+
+  // From 1.04 on, none of its earlier lines is chaotic.
+  claim every push in result.pushes() {
+    if push >= 1.04 and motions.observe(pendulum, push).motion is :chaotic {
+      first_chaos(pendulum) is some(first) and first <= push
+    }
+  }
+
   chaos = first_chaos(pendulum) else return class_range
-  Range { from: chaos - 0.022, to: chaos + 0.006, step: class_range.step }
+  road = Range { from: chaos - 0.022, to: chaos + 0.006, step: class_range.step }
+  prove road.pushes()[44] == chaos
+  road
 }
