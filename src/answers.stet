@@ -2,10 +2,11 @@
 import parallel
 import unicode
 import ./doublings { Doubling }
-import ./motions { Observation }
+import ./motions { Motion, Observation }
 import ./pendulum { Account, Pendulum }
 import ./report
 import ./sweeps
+import ./swing { Push }
 
 data Answer {
   account: Account,
@@ -14,10 +15,29 @@ data Answer {
   first_chaos: Observation?,
 }
 
-pub fn for_class(accounts: [Account]) -> Text { format(parallel.map(accounts, a => solve(a))) }
+pub fn for_class(accounts: [Account]) -> Text {
+  // The table is made from each student's own answer, in the roster's order.
+  claim result == format(accounts.map(account => solve(account)))
+
+  format(parallel.map(accounts, account => solve(account)))
+}
 
 fn solve(account: Account) -> Answer {
   claim result.account == account and result.variant == pendulum.for_account(account)
+  claim result.cascade == doublings.cascade(result.variant)
+  claim result.first_chaos?.push == sweeps.first_chaos(result.variant)
+  claim if result.first_chaos is some(chaos) {
+    identical(chaos, motions.observe(result.variant, chaos.push))
+  }
+
+  // A student who probes their own answers sees what the teacher's table says.
+  claim every doubling in result.cascade {
+    probed(account, doubling.low) == :repeating(doubling.period)
+      and probed(account, doubling.high) is :repeating(doubled)
+      and doubled == 2 * doubling.period
+  }
+
+  claim if result.first_chaos is some(chaos) { probed(account, chaos.push) is :chaotic }
 
   variant = pendulum.for_account(account)
   Answer {
@@ -26,6 +46,10 @@ fn solve(account: Account) -> Answer {
     cascade: doublings.cascade(variant),
     first_chaos: sweeps.first_chaos(variant).map(push => motions.observe(variant, push)),
   }
+}
+
+spec fn probed(account: Account, push: Push) -> Motion {
+  motions.observe(pendulum.for_account(account), push).motion
 }
 
 const legend = """

@@ -19,6 +19,9 @@ while read -r account damping rhythm one two four eight ratio chaos rates; do
     period=$((2 * period))
     expect_motion "$account" "${bracket#*-}" "period $period"
   done
+  expect_motion "$account" "$chaos" chaotic
+  probed_rates=$(awk '$1 == 64 { coarse = $4 } $1 == 128 { print coarse, $4 }' probed)
+  [ "$probed_rates" = "$rates" ] || { echo "$account probes the rates $probed_rates"; exit 1; }
   [ "$ratio" = 4.7 ] || { echo "$account has the ratio $ratio"; exit 1; }
 
   "$PROGRAM" diagram "$account" > diagram
