@@ -64,8 +64,20 @@ fn run(command: Command) -> Text {
 }
 
 fn main() -> u8 {
-  command = cli.read<Command>("chaoslab") catch e { return cli.report(e) }
+  // Help is printed like any other output, so that losing it gives the same exit code.
+  command = cli.read<Command>("chaoslab", prints_help: false) catch e {
+    if e.reason is :help { return print(e.help.map(line => "{line}\n").join("")) }
+    return cli.report(e)
+  }
+
   output = run(command) catch e { return io.report(2, "chaoslab: {e}") }
+  print(output)
+}
+
+// Returns the exit code.
+fn print(output: Str) -> u8 {
+  claim if result == 0 { io.printed() == output.bytes } else { result == 3 }
+
   io.with_stdout(add => add(output)) catch e {
     return io.report(3, "chaoslab: the output is incomplete: {e}")
   }

@@ -27,6 +27,20 @@ expect_text out "0.503833 angle'"
 expect_exit 2 pendulum ' '
 expect_text err ACCOUNT
 
+# Output that can't be written gives exit code 3, whatever the command.
+expect_lost_output() {
+  code=0
+  "$PROGRAM" "$@" 2> err || code=$?
+  [ "$code" = 3 ] || { echo "$*: expected exit code 3, but got $code: $(cat err)" >&2; exit 1; }
+  expect_text err 'chaoslab: the output is incomplete' >&2
+}
+
+echo ada > roster
+for command in --help 'pendulum ada' 'probe ada 1' 'diagram ada --from 1 --to 1' 'answers roster'; do
+  expect_lost_output $command >&-
+done
+if [ -w /dev/full ]; then expect_lost_output pendulum ada > /dev/full; fi
+
 # The default diagram shows the whole road, fits 80 columns, and is the same every time.
 expect_exit 0 diagram ada
 for motion in 'period 1 ' 'period 2 ' 'period 4 ' 'period 8 ' chaotic; do
