@@ -33,6 +33,10 @@ Sweep is cli.Cli {
 }
 
 fn Sweep.range(self, variant: pendulum.Pendulum) -> Range {
+  claim if @from is some(from) { result.from == from and result.to == @to }
+  claim if @step is some(step) { result.step == step }
+  claim if @from is none and @step is none { result == sweeps.road_to_chaos(variant) }
+
   if @from is some(from) and @to is some(to) {
     return Range { from, to, step: @step else sweeps.round_step(from, to) }
   }
@@ -48,6 +52,20 @@ fn read_roster(file: cli.FileOrDash) -> List<Account> {
 }
 
 fn run(command: Command) -> Text {
+  // What's shown is of the account's own pendulum, at the pushes that were asked for.
+  claim before report.evidence(shown) {
+    command is :probe(account, push)
+      and identical(shown, motions.observe(pendulum.for_account(account), push))
+  }
+
+  claim before diagram.draw(shown, _) {
+    command is :diagram(account, sweep)
+      and identical(
+        shown,
+        sweeps.sweep(pendulum.for_account(account), sweep.range(pendulum.for_account(account))),
+      )
+  }
+
   match command {
     :pendulum(account) => report.heading(account)
     :diagram(account, sweep) => {

@@ -59,6 +59,27 @@ test "diagram draws the range that's asked for" with scenarios {
   })
 }
 
+fn pushes_drawn(arguments: Str) -> List<Text> {
+  run = run_command("diagram ada {arguments}")
+  expect run.exit_code == 0
+  run.stdout.lines().filter(line => line.get(1) == '.').map(line => copy line[..7])
+}
+
+test "a range with no step gets a round one" with scenarios {
+  with_tool(() => {
+    pushes = pushes_drawn("--from 0.1 --to 0.133")
+    expect pushes.size == 67 and pushes[..2] == ["0.10000", "0.10050"] and pushes[66] == "0.13300"
+  })
+}
+
+test "a sweep can reach the strongest push, and a step can be longer than the range"
+    with scenarios {
+  with_tool(() => {
+    expect pushes_drawn("--from 0 --to 3 --step 3") == ["0.00000", "3.00000"]
+    expect pushes_drawn("--from 3 --to 3 --step 92233720368547") == ["3.00000"]
+  })
+}
+
 test "a sweep that makes no sense is refused" with scenarios {
   with_tool(() => {
     expect run_command("diagram ada --from 1.1 --to 1")

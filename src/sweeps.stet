@@ -40,10 +40,18 @@ pub fn sweep(pendulum: Pendulum, range: Range) -> List<Row> {
     row.push == range.pushes()[i] and row.motion == motions.observe(pendulum, row.push).motion
   }
 
+  claim every row in result { identical(row, row_at(pendulum, row.push)) }
+
   parallel.map(range.pushes(), push => row_at(pendulum, push))
 }
 
 fn row_at(pendulum: Pendulum, push: Push) -> Row {
+  // A row's rate and points come from the fine run: one cycle, or else the whole last stretch.
+  spec fine = motions.observe(pendulum, push).fine
+  claim identical(result.growth, fine.mean_growth())
+  claim result.angles.size == if result.motion is :repeating(period) { period } else { 256 }
+  claim every i, angle in result.angles { identical(angle, fine.samples[i].angle) }
+
   observation = motions.observe(pendulum, push)
   run = observation.fine
   count = if observation.motion is :repeating(period) { period } else { run.samples.size }

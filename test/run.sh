@@ -50,3 +50,15 @@ awk 'length > 80 { print "too wide: " $0; exit 1 }' out
 mv out first
 expect_exit 0 diagram ada
 diff first out
+
+# It runs by 0.0005 from 0.022 below ada's first chaotic push, 1.09, to 0.006 above it.
+expect_pushes() {
+  awk '/^[0-9]/ { print $1 }' out > pushes
+  LC_ALL=C seq -f %.5f 1.068 "$1" 1.0961 | diff - pushes
+}
+
+expect_pushes 0.0005
+
+# A step alone changes only the step.
+expect_exit 0 diagram ada --step 0.002
+expect_pushes 0.002
