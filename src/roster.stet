@@ -18,8 +18,15 @@ Problem is Shown {
 
 // A repeated account is refused, since it may be two students who would share a pendulum.
 pub fn parse(text: Str) -> List<Account> {
+  // A roster that's accepted has a student, and no account twice.
+  claim if succeeds { result.size > 0 and has_no_repeats(result) }
+
   var accounts = List<Account>(), first_lines = Map<Text, Int>()
   for index, written in text.trim_prefix("\u{feff}").lines() {
+    invariant has_no_repeats(accounts)
+    invariant every account in accounts { first_lines.has(pendulum.account_key(account)) }
+    invariant every _, first_line in first_lines { first_line <= index }
+
     line = index + 1
     name = unicode.trim(written)
     if name.is_empty() { continue }
@@ -31,4 +38,12 @@ pub fn parse(text: Str) -> List<Account> {
 
   if accounts.is_empty() { fail Problem.empty }
   accounts
+}
+
+spec fn has_no_repeats(accounts: [Account]) -> Bool {
+  every j in 0..accounts.size {
+    every i in 0..j {
+      pendulum.account_key(accounts[i]) != pendulum.account_key(accounts[j])
+    }
+  }
 }

@@ -7,3 +7,33 @@ expect parse("ada\n\ngrace\nADA\n") fails :repeated(4, 1)
 expect parse("ada\ngrace\t12\n") fails :not_a_name(2)
 expect parse("") fails :empty
 expect parse(" \n\n") fails :empty
+
+// A line that a roster may have, with the name that's read from it and who that is.
+table Line    | written: Str   | listed: Str    | student: Str {
+  ada         | "ada"          | "ada"          | "ada"
+  ada_shouted | " ADA\t"       | "ADA"          | "ada"
+  zoe         | "zoë\r"        | "zoë"          | "zoë"
+  zoe_in_two  | "Zoe\u{308}"   | "Zoe\u{308}"   | "zoë"
+  zoe_plain   | "\u{a0}zoe"    | "zoe"          | "zoe"
+  grace       | "Grace Hopper" | "Grace Hopper" | "grace"
+  empty       | ""             | ""             | ""
+  spaces      | " \u{a0}"      | ""             | ""
+}
+
+test "a roster gives every name in order, or else its first repeat" (lines: List<Line>) {
+  text = lines.map(line => line.written).join("\n")
+  for at, line in lines {
+    first = lines.find_where(other => other.student == line.student) else panic("it's in the list")
+    if line.student != "" and first < at {
+      expect parse(text) fails :repeated(at + 1, first + 1)
+      return
+    }
+  }
+
+  names = lines.map(line => line.listed).filter(name => name != "")
+  if names.is_empty() {
+    expect parse(text) fails :empty
+  } else {
+    expect parse(text).join("\n") == names.join("\n")
+  }
+}
