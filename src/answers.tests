@@ -36,3 +36,13 @@ test "a full row has each bracket under its own heading, and the coarse rate bef
 
     """
 }
+
+test "a large class has a row for each student, in order" {
+  answers = List.filled_by(300, i => {
+    account: Account = "student{300 - i}"
+    Answer { account, variant: pendulum.for_account(account), cascade: [], first_chaos: none }
+  })
+
+  lines = format(answers).lines()
+  for i, answer in answers { expect lines[i + 1].starts_with("{answer.account} ") }
+}

@@ -12,6 +12,19 @@ test "pendulum prints the student's equation" with scenarios {
   })
 }
 
+test "every command shows the pendulum of the account that's named" with scenarios {
+  heading = "Pendulum of Grace\n  angle'' + 0.504420 angle' + sin(angle) = push cos(0.668698 t)\n"
+  with_tool(() => {
+    expect run_command("pendulum Grace").stdout == heading
+
+    // At this push, ada's pendulum has period 4.
+    for command in ["probe Grace 1.087", "diagram Grace --from 1.087 --to 1.087"] {
+      output = run_command(command).stdout
+      expect output.starts_with(heading) and output.contains(" period 2")
+    }
+  })
+}
+
 test "probe prints the verdict and its evidence" with scenarios {
   evidence = """
     Push 1.08000: period 2
@@ -77,6 +90,16 @@ test "a sweep can reach the strongest push, and a step can be longer than the ra
   with_tool(() => {
     expect pushes_drawn("--from 0 --to 3 --step 3") == ["0.00000", "3.00000"]
     expect pushes_drawn("--from 3 --to 3 --step 92233720368547") == ["3.00000"]
+  })
+}
+
+test "a long, wide diagram is drawn in full" with scenarios {
+  with_tool(() => {
+    run = run_command("diagram ada --from 0 --to 0.1 --step 0.001 --width 1000")
+    rows = run.stdout.lines().filter(line => line.starts_with("0."))
+    expect rows.size == 101
+    expect rows.all(row => row[1011..].starts_with("period 1 "))
+    expect rows[0][9] == 'o' and rows[100][1008] == 'o'
   })
 }
 

@@ -2,6 +2,11 @@
 expect for_account("ada") == Pendulum { damping: 0.503833, rhythm: 0.666382 }
 expect for_account("grace") == Pendulum { damping: 0.504420, rhythm: 0.668698 }
 expect for_account("zoë") == Pendulum { damping: 0.496364, rhythm: 0.666378 }
+expect for_account("Ada Lovelace") == Pendulum { damping: 0.499198, rhythm: 0.667058 }
+expect for_account("李明") == Pendulum { damping: 0.499830, rhythm: 0.668394 }
+
+expect for_account("maria.fernanda.de.la.cruz.y.bustamante.2027@physics.example.edu")
+  == Pendulum { damping: 0.495546, rhythm: 0.665823 }
 
 test "case, outer spaces and the way an accent is typed don't matter" {
   expect for_account(" ADA ") == for_account("ada")

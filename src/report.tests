@@ -49,3 +49,14 @@ test "a run's row has the mean and the least of its stretches, wherever that is"
   run = Run { step_size: :fine, discarded: 5888, samples: [], growth }
   expect run_row(run) == ["128", "5888", "-", "+0.400", "-0.300"]
 }
+
+test "a period is printed as it is" {
+  period = each(1..=64)
+  expect verdict(:repeating(period)) == "period {period}"
+}
+
+test "a long cycle is listed in full" {
+  lines = evidence(probe(1.08899)).lines()  // The separate program in motions.tests finds 32 too.
+  expect lines[0] == "Push 1.08899: period 32"
+  expect lines[7..].size == 32
+}

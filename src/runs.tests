@@ -50,6 +50,15 @@ test "separation is judged over the last 8 stretches, or the last one if the run
   expect run.growth == growth.last_items(if push == 1.066 { 1 } else { 8 })
 }
 
+test "the twin is put back 1e-8 away after each push" (pendulum: Pendulum, push: Push) {
+  simulator = Simulator.new(pendulum, push, :coarse)
+  var twins = Twins.new()
+  for _ in 0..20 {
+    expect swing.distance(twins.state, twins.twin).is_near(1e-8, 1e-13)
+    _ = twins.take_push(simulator)
+  }
+}
+
 fn wobbling(size: F64, growth: F64) -> Run {
   samples = List.filled_by(256, i => State { angle: 0.0, speed: F64(i % 2) * size })
   Run { step_size: :coarse, discarded: 256, samples, growth: [growth] }

@@ -98,7 +98,10 @@ pub fn road_to_chaos(pendulum: Pendulum) -> Range {
   // The diagram has a line for the answer table's first chaotic push.
   claim if first_chaos(pendulum) is some(chaos) { result.pushes().has(chaos) }
 
-  // From 1.04 on, none of its earlier lines is chaotic.
+  // With no chaos to aim at, it shows all that was searched.
+  claim if first_chaos(pendulum) is none { result == class_range }
+
+  // From 1.04 on, it has no chaotic line before that push.
   claim every push in result.pushes() {
     if push >= 1.04 and motions.observe(pendulum, push).motion is :chaotic {
       first_chaos(pendulum) is some(first) and first <= push

@@ -51,6 +51,7 @@ test "any pendulum follows its equation, at any push" (pendulum: Pendulum, push:
     expected = plain_push(pendulum, push, before)
     expect distance(coarse[i], expected) < 1e-2
     expect distance(fine[i], expected) < 1e-3
+    expect coarse[i].angle.abs() <= pi and fine[i].angle.abs() <= pi
   }
 }
 
