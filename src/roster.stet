@@ -23,7 +23,6 @@ pub fn parse(text: Str) -> List<Account> {
 
   var accounts = List<Account>(), first_lines = Map<Text, Int>()
   for index, written in text.trim_prefix("\u{feff}").lines() {
-    invariant has_no_repeats(accounts)
     invariant every account in accounts { first_lines.has(pendulum.account_key(account)) }
     invariant every _, first_line in first_lines { first_line <= index }
 

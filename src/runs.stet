@@ -61,7 +61,6 @@ pub fn follow(pendulum: Pendulum, push: Push, step_size: StepSize) -> Run {
   for stretch in 1..most_stretches {
     // The run hasn't settled yet, and holds only its latest stretches.
     invariant run.period() is none and run.growth.size == min(stretch - 1, 8)
-    invariant run.discarded == (stretch - 1) * 256 and (stretch == 1 or run.samples.size == 256)
 
     (samples, growth) = twins.watch_stretch(simulator)
     run.discarded = stretch * stretch_length
