@@ -24,7 +24,10 @@
   the first chaotic push to 0.006 above it. That push is looked for from 1.04 to 1.11.
 - A diagram's axis fits its own samples, so two diagrams may have different scales. Its points and
   rates come from the run with 128 steps.
+- The two step sizes have to agree on a period, but not on the cycle. At some pushes, such as 3 for
+  `ada`, one run lands on the mirror image of the other's.
 - The answer table keeps the roster's order. A doubling that isn't found is shown as undecided, and so
   are those after it.
 - Blank lines in a roster are skipped. A roster that's empty, or names an account twice, is refused.
-- The exit code is 2 for a bad command line or roster, and 3 if the output couldn't be written.
+- The exit code is 2 for a bad command line or roster, and 3 if the output couldn't be written. A
+  reader that goes away, as with `| head`, ends the command quietly with 141.
