@@ -60,7 +60,8 @@ are turned into text. They cover the calls that finish without a panic.
 
 Proved of a verdict:
 - It comes from one run at each step size, both set up with the pendulum and the push that were
-  asked for. Each discards at least 256 pushes, and stops short of 6,144 only if it has settled.
+  asked for. By its own count, each discards at least 256 pushes, and stops short of 6,144 only if
+  it has settled.
 - A reported period repeats within tolerance at both step sizes, and no smaller one does.
 - A motion is repeating, or chaotic, exactly when its runs meet the rule above, with those
   tolerances and that rate. Everything else is undecided.
@@ -70,8 +71,8 @@ Proved of the commands:
 - `probe` and `diagram` work on the account's own pendulum, at the pushes that were asked for. A
   sweep skips no push, and gives each the verdict that it gets alone. Its points and rates are the
   fine run's.
-- The answer table is made from each student's own pendulum, in the roster's order. A roster that's
-  accepted has a student, and no account twice.
+- The answer table is made from each student's own pendulum, in the order that the names were read.
+  A roster that's accepted has a student, and no account twice.
 - A doubling's bracket has the period at its low end, twice that period at its high end, and only
   undecided pushes in between. The brackets are in order. That they're found is only tested.
 - The table's chaotic push is the first from 1.04 to 1.11, by steps of 0.0005, and is missing only if
@@ -82,12 +83,12 @@ Only tested:
 - The simulation, the distance between samples and the measuring of separation. They're compared with
   a linear oscillator, with the pendulum in Taylor's *Classical Mechanics*, with a plain solver on
   generated pendulums and pushes, and with a separate program's cycles and rates up to a push of 3.
-- That the samples and rates which are judged come from the end of the run.
+- That a run counts its pushes correctly, and that it's judged on its last samples and rates.
 - That the rule for a period is strict enough to leave out a motion that's still settling.
 - That the doublings are found, that their brackets hold the true values, and their ratio.
 - That names keep the pendulums they have today, whatever their case, and that classmates get
   different ones. There are 50 million pendulums, so two names could share one by chance.
-- Reading the command line, and that a good roster is accepted with every name in it.
+- Reading the command line, and that a good roster is accepted with every name in order.
 - The exit codes, and all the text, including the evidence, the diagram and the answer table.
 
 The ranges of a push, a step and a width, and what an account name may hold, are checked at run
