@@ -14,8 +14,13 @@ test "case, outer spaces and the way an accent is typed don't matter" {
   expect for_account("zoe") != for_account("zoë")
 }
 
+test "a name that's pasted gets the same pendulum as when it's typed" {
+  expect for_account(each("ada\u{200b}", "\u{feff}ada", "a\u{ad}da")) == for_account("ada")
+  expect for_account(each("Ada\u{a0}Lovelace", "Ada  Lovelace")) == for_account("Ada Lovelace")
+}
+
 test "a blank name, or one that could garble the terminal, isn't an account" {
-  expect not is_account(each("", "  ", "\u{a0}", "a\nb", "a\tb", "\u{1b}[2J"))
+  expect not is_account(each("", "  ", "\u{a0}", "\u{200b}", "a\nb", "a\tb", "\u{1b}[2J"))
 }
 
 test "similar names in a large class all get different pendulums" {
