@@ -19,6 +19,61 @@ test "a name that's pasted gets the same pendulum as when it's typed" {
   expect for_account(each("Ada\u{a0}Lovelace", "Ada  Lovelace")) == for_account("Ada Lovelace")
 }
 
+// Returns every character that has a Unicode property.
+fn chars_with(property: Str) -> List<Char> {
+  ranges = unicode.property_ranges(property) else panic("Unicode has this property")
+  var chars = List<Char>()
+  for range in ranges.chunks(2) {
+    for code in range[0]..=range[1] { chars.push(Char(u32(code))) }
+  }
+
+  chars
+}
+
+// Only a name with a control character may be refused. Any other has to be the account `plain`.
+fn expect_account(name: Str, plain: Account) {
+  if Account.of(name) is some(account) {
+    expect for_account(account) == for_account(plain)
+  } else {
+    expect name.chars.any(c => c.is_unsafe_to_print())
+  }
+}
+
+test "no invisible character changes an account, wherever it is" {
+  plain: Account = "Zoe\u{308} Li"
+
+  // These are the ends, in a word, and around the accent and the space.
+  at = each(0, 1, 3, 5, 6, 8)
+  for invisible in chars_with("Default_Ignorable_Code_Point") {
+    expect_account("{plain[..at]}{invisible}{plain[at..]}", plain)
+  }
+}
+
+test "any run of spaces, of any kind, is as good as one plain space" {
+  between = each("", "\u{200b}")
+  for first in chars_with("White_Space") {
+    expect_account("Ada{first}Lovelace", "Ada Lovelace")
+    for second in chars_with("White_Space") {
+      gap = "{first}{between}{second}"
+      expect_account("{gap}Ada{gap}Lovelace{gap}", "Ada Lovelace")
+    }
+  }
+}
+
+test "a name with nothing to see isn't an account" {
+  for unseen in chars_with("Default_Ignorable_Code_Point") + chars_with("White_Space") {
+    expect not is_account("{unseen}") and not is_account("{unseen} {unseen}")
+  }
+}
+
+test "whatever can be seen in a name is part of the account" {
+  expect account_key("ada lovelace") != account_key("adalovelace")
+  for seen in chars_with(each("Letter", "Mark", "Number", "Punctuation", "Symbol")) {
+    if unicode.is_default_ignorable(seen) { continue }
+    expect account_key("a{seen}b") == unicode.name_key("a{seen}b")
+  }
+}
+
 test "a blank name, or one that could garble the terminal, isn't an account" {
   expect not is_account(each("", "  ", "\u{a0}", "\u{200b}", "a\nb", "a\tb", "\u{1b}[2J"))
 }

@@ -13,15 +13,18 @@ expect parse("") fails :empty
 expect parse(" \n\n") fails :empty
 
 // A line that a roster may have, with the name that's read from it and who that is.
-table Line    | written: Str   | listed: Str    | student: Str {
-  ada         | "ada"          | "ada"          | "ada"
-  ada_shouted | " ADA\t"       | "ADA"          | "ada"
-  zoe         | "zoë\r"        | "zoë"          | "zoë"
-  zoe_in_two  | "Zoe\u{308}"   | "Zoe\u{308}"   | "zoë"
-  zoe_plain   | "\u{a0}zoe"    | "zoe"          | "zoe"
-  grace       | "Grace Hopper" | "Grace Hopper" | "grace"
-  empty       | ""             | ""             | ""
-  spaces      | " \u{a0}"      | ""             | ""
+table Line     | written: Str        | listed: Str         | student: Str {
+  ada          | "ada"               | "ada"               | "ada"
+  ada_shouted  | " ADA\t"            | "ADA"               | "ada"
+  ada_pasted   | "ada\u{200b}"       | "ada\u{200b}"       | "ada"
+  zoe          | "zoë\r"             | "zoë"               | "zoë"
+  zoe_in_two   | "Zoe\u{308}"        | "Zoe\u{308}"        | "zoë"
+  zoe_plain    | "\u{a0}zoe"         | "zoe"               | "zoe"
+  grace        | "Grace Hopper"      | "Grace Hopper"      | "grace"
+  grace_pasted | "Grace\u{a0}Hopper" | "Grace\u{a0}Hopper" | "grace"
+  empty        | ""                  | ""                  | ""
+  spaces       | " \u{a0}"           | ""                  | ""
+  invisible    | "\u{feff} \u{200b}" | ""                  | ""
 }
 
 test "a roster gives every name in order, or else its first repeat" (lines: List<Line>) {
