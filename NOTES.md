@@ -15,8 +15,9 @@
 6. A push gets the same verdict in every command, whatever else was swept with it.
 
 ## Other rules
-- Case, outer spaces and the way an accent is typed don't change an account. A blank name, or one with
-  a control character, is refused.
+- Case, outer spaces, invisible characters and the way an accent is typed don't change an account.
+  Any run of spaces inside a name counts as one plain space. A name that looks blank, or has a control
+  character or a mark that changes the direction of text, is refused.
 - Damping is from 0.495 to 0.505, and the rhythm is from 0.664 to 0.669.
 - A push is from 0 to 3, with at most five decimal places. The step sizes can't follow a much
   stronger one.
@@ -28,6 +29,7 @@
   `ada`, one run lands on the mirror image of the other's.
 - The answer table keeps the roster's order. A doubling that isn't found is shown as undecided, and so
   are those after it.
-- Blank lines in a roster are skipped. A roster that's empty, or names an account twice, is refused.
+- Lines of a roster that look blank are skipped. A roster that's empty, or names an account twice, is
+  refused.
 - The exit code is 2 for a bad command line or roster, and 3 if the output couldn't be written. A
   reader that goes away, as with `| head`, ends the command quietly with 141.

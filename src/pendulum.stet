@@ -9,11 +9,23 @@ import unicode
 pub type Account = Text where is_account(it), "must be a name with no control characters"
 
 fn is_account(name: Str) -> Bool {
-  not unicode.trim(name).is_empty() and not name.chars.any(c => c.is_unsafe_to_print())
+  not looks_blank(name) and not name.chars.any(c => c.is_unsafe_to_print())
 }
 
+pub fn looks_blank(name: Str) -> Bool { as_seen(name).is_empty() }
+
 // Two names belong to the same account if they have the same key.
-pub fn account_key(account: Account) -> Text { unicode.name_key(account) }
+pub fn account_key(account: Account) -> Text { unicode.name_key(as_seen(account)) }
+
+// Returns the name without its invisible characters, and with one plain space between its words.
+fn as_seen(name: Str) -> Text {
+  var visible = ""
+  for c in name.chars {
+    if not unicode.is_default_ignorable(c) { visible.push_char(c) }
+  }
+
+  unicode.words(visible).join(" ")
+}
 
 // Parameters are exact decimals, so the printed pendulum is the one that's simulated.
 pub type Parameter = Decimal(6)

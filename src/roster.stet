@@ -22,13 +22,13 @@ pub fn parse(text: Str) -> List<Account> {
   claim if succeeds { result.size > 0 and has_no_repeats(result) }
 
   var accounts = List<Account>(), first_lines = Map<Text, Int>()
-  for index, written in text.trim_prefix("\u{feff}").lines() {
+  for index, written in text.lines() {
     invariant every account in accounts { first_lines.has(pendulum.account_key(account)) }
     invariant every _, first_line in first_lines { first_line <= index }
 
     line = index + 1
     name = unicode.trim(written)
-    if name.is_empty() { continue }
+    if pendulum.looks_blank(name) { continue }
     account = Account.of(name) else fail Problem.not_a_name(line)
     first_line = first_lines.get_or_insert(pendulum.account_key(account), line)
     if first_line != line { fail Problem.repeated(line, first_line) }
