@@ -37,6 +37,10 @@ fn Sweep.range(self, variant: pendulum.Pendulum) -> Range {
   claim if @step is some(step) { result.step == step }
   claim if @from is none and @step is none { result == sweeps.road_to_chaos(variant) }
 
+  // A step alone doesn't move the ends of the default range.
+  spec usual = sweeps.road_to_chaos(variant)
+  claim if @from is none { result.from == usual.from and result.to == usual.to }
+
   if @from is some(from) and @to is some(to) {
     return Range { from, to, step: @step else sweeps.round_step(from, to) }
   }
