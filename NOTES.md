@@ -4,6 +4,18 @@
 - The spec doesn't say who may see the answers. The command has no secret, so a student who has it
   can run `answers` too. If that matters, the teacher should hand out diagrams, and not the command.
 - The spec doesn't say whether `Ada` and `ada` are one account. Here they are.
+- Should more spellings be one account? `O'Brien` and `O’Brien` are two here, and so are names with
+  look-alike letters from other alphabets. Case follows Unicode's default rules, so the Turkish `İpek`
+  and `ipek` are two, as are `Işık` and `IŞIK`. Joining them would change those students' pendulums.
+- For how long must separation keep growing? Here it's to the end of a run of 6,144 pushes. The table
+  gives 1.08900 as the first chaotic push of `u180`, where the run with 128 steps would go on to settle
+  on period 40. Longer runs would make that rarer, but would be slower and change some answers.
+- Should the answer table warn of students with the same answers? It doesn't. `student7970` and
+  `student8614` share a pendulum, which happens in about one class of 60 in 28,000. `u37` and `u184`
+  have different pendulums, but the same four brackets and first chaotic push.
+- How exact should a cycle's rate be? It's a mean over 256 pushes, so where the period doesn't divide
+  256, it can be off by about 0.02. At 1.09394, `ada` is shown -0.054, and whole cycles give -0.039.
+  Averaging over whole cycles would mend that, and change the rates that are printed for such periods.
 
 ## Rules that must always hold
 1. The period that I'm told is the smallest whole number of pushes that repeats within tolerance.

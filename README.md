@@ -86,8 +86,8 @@ Only tested:
 - That a run counts its pushes correctly, and that it's judged on its last samples and rates.
 - That the rule for a period is strict enough to leave out a motion that's still settling.
 - That the doublings are found, that their brackets hold the true values, and their ratio.
-- That names keep the pendulums they have today, whatever their case, and that classmates get
-  different ones. There are 50 million pendulums, so two names could share one by chance.
+- Which spellings count as one account, that names keep the pendulums they have today, and that
+  classmates get different ones. There are 50 million pendulums, so two names could share one by chance.
 - Reading the command line, and that a good roster is accepted with every name in order.
 - The exit codes, and all the text, including the evidence, the diagram and the answer table.
 
