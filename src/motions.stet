@@ -30,6 +30,10 @@ pub type Observation {
     (@motion == :repeating(period)) == (settled_on(@coarse, period) and settled_on(@fine, period))
   }
   claim (@motion is :chaotic) == (is_chaotic(@coarse) and is_chaotic(@fine))
+  // A run that has settled is given its own cycle's rate, whatever the verdict.
+  claim has_cycle_rate(@coarse) and has_cycle_rate(@fine)
+  // A motion that's called repeating is never shown a rate of zero or more.
+  claim if @motion is :repeating(_) { @coarse.mean_growth() < 0.0 and @fine.mean_growth() < 0.0 }
 
 // The specs spell out the numbers that README.md promises, so that a change to one is noticed.
 spec fn is_smallest_period(run: Run, period: Int) -> Bool {
@@ -37,11 +41,17 @@ spec fn is_smallest_period(run: Run, period: Int) -> Bool {
     and every shorter in 1..period { not cycles.repeats(run.samples, shorter, 1e-6) }
 }
 
-spec fn settled_on(run: Run, period: Int) -> Bool {
+spec fn settled_on(run: Run, period: Period) -> Bool {
   is_smallest_period(run, period)
     and (every shorter in 1..period { not cycles.repeats(run.samples, shorter, 1e-3) })
-    and run.growth.last() is some(growth)
-    and growth < 0.0
+    and runs.cycle_rate(run, period) < 0.0
+}
+
+// Probe shows both the mean of a run's rates and the least of them.
+spec fn has_cycle_rate(run: Run) -> Bool {
+  period = run.period() else return true
+  rate = runs.cycle_rate(run, period)
+  run.growth == [rate] and run.mean_growth() == rate
 }
 
 spec fn is_chaotic(run: Run) -> Bool { grew_throughout(run) and never_repeats(run) }

@@ -64,7 +64,8 @@ test "right at a doubling, the motion is undecided" {
 
 fn made_up(cycle_length: Int, growth: [F64]) -> Run {
   samples = List.filled_by(256, i => State { angle: 0.0, speed: F64(i % cycle_length) })
-  Run { step_size: :coarse, discarded: 256, samples, growth }
+  push_growth = growth.last_items(1).flat_map(last => List.filled(256, last))
+  Run { step_size: :coarse, discarded: 256, samples, push_growth, growth }
 }
 
 const growing = [0.5; 8]

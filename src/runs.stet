@@ -22,12 +22,14 @@ pub data Run {
   step_size: StepSize,
   discarded: Int,  // The number of pushes before the samples.
   samples: List<State>,  // The state after each push of the last stretch.
+  push_growth: List<F64>,  // For each of those pushes, ln(separation's growth).
   growth: List<F64>,  // For each judged stretch, the mean of ln(separation's growth in one push).
 }
 
 // Returns the period, if the motion has settled into a stable cycle.
 pub fn Run.period(self) -> Period? {
   claim if result is some(period) { cycles.smallest_period(@samples, tolerance) == period }
+  claim if result is some(period) { cycle_rate(self, period) < 0.0 }
 
   period = try cycles.smallest_period(@samples, tolerance)
 
@@ -39,8 +41,19 @@ pub fn Run.period(self) -> Period? {
   if try @growth.last() < 0.0 { period } else { none }
 }
 
+// The mean over the latest whole cycles of the last stretch, as many as fit.
+pub spec fn cycle_rate(run: Run, period: Period) -> F64 {
+  opaque
+
+  whole_cycles = run.push_growth.size / period
+  pushes = run.push_growth.last_items(whole_cycles * period)
+  pushes.sum() / F64(pushes.size)
+}
+
 // Returns how quickly nearby starts separate: an estimate of the Lyapunov exponent, per push.
-pub fn Run.mean_growth(self) -> F64 { @growth.sum() / F64(@growth.size) }
+pub fn Run.mean_growth(self) -> F64 { mean(@growth) }
+
+fn mean(values: [F64]) -> F64 { values.sum() / F64(values.size) }
 
 pub fn follow(pendulum: Pendulum, push: Push, step_size: StepSize) -> Run {
   claim result.step_size == step_size
@@ -50,21 +63,24 @@ pub fn follow(pendulum: Pendulum, push: Push, step_size: StepSize) -> Run {
 
   // Early motion is always discarded, and a run only stops early once it has settled.
   claim result.samples.size == 256 and 256 <= result.discarded <= 23 * 256
+  claim result.push_growth.size == 256
   claim if result.period() is none { result.discarded == 23 * 256 and result.growth.size == 8 }
-  claim if result.period() is not none { result.growth.size == 1 }
+  claim if result.period() is some(period) { result.growth == [cycle_rate(result, period)] }
 
   simulator = Simulator.new(pendulum, push, step_size)
   var twins = Twins.new()
   _ = twins.watch_stretch(simulator)
 
-  var run = Run { step_size, discarded: 0, samples: [], growth: [] }
+  var run = Run { step_size, discarded: 0, samples: [], push_growth: [], growth: [] }
   for stretch in 1..most_stretches {
     // The run hasn't settled yet, and holds only its latest stretches.
     invariant run.period() is none and run.growth.size == min(stretch - 1, 8)
 
-    (samples, growth) = twins.watch_stretch(simulator)
+    (samples, push_growth) = twins.watch_stretch(simulator)
+    growth = mean(push_growth)
     run.discarded = stretch * stretch_length
     run.samples = samples
+    run.push_growth = push_growth
     run.growth.push(growth)
     if run.growth.size > judged_stretches { _ = run.growth.remove(0) }
     if run.period() is not none {
@@ -83,15 +99,15 @@ fn Twins.new() -> Twins {
   Twins { state: swing.start, twin: State { ..swing.start, angle: swing.start.angle + nudge } }
 }
 
-// Returns the stretch's samples and its growth.
-fn Twins.watch_stretch(edit self, simulator: Simulator) -> (List<State>, F64) {
-  var samples = List<State>(), total = 0.0
+// Returns the stretch's samples, and ln(separation's growth) in each of its pushes.
+fn Twins.watch_stretch(edit self, simulator: Simulator) -> (List<State>, List<F64>) {
+  var samples = List<State>(), push_growth = List<F64>()
   for _ in 0..stretch_length {
-    total += @take_push(simulator).ln()
+    push_growth.push(@take_push(simulator).ln())
     samples.push(@state)
   }
 
-  (samples, total / F64(stretch_length))
+  (samples, push_growth)
 }
 
 // Returns the factor by which the separation grew. The twin is then moved back to a nudge away, in

@@ -2,6 +2,7 @@
 import parallel
 import ./motions { Motion }
 import ./pendulum { Pendulum }
+import ./runs
 import ./swing { Push, Strength }
 
 pub type Step = Strength where it > 0, "must be above 0"
@@ -49,6 +50,7 @@ fn row_at(pendulum: Pendulum, push: Push) -> Row {
   // A row's rate and points come from the fine run: one cycle, or else the whole last stretch.
   spec fine = motions.observe(pendulum, push).fine
   claim identical(result.growth, fine.mean_growth())
+  claim if result.motion is :repeating(period) { result.growth == runs.cycle_rate(fine, period) }
   claim result.angles.size == if result.motion is :repeating(period) { period } else { 256 }
   claim every i, angle in result.angles { identical(angle, fine.samples[i].angle) }
 
