@@ -13,9 +13,6 @@
 - Should the answer table warn of students with the same answers? It doesn't. `student7970` and
   `student8614` share a pendulum, which happens in about one class of 60 in 28,000. `u37` and `u184`
   have different pendulums, but the same four brackets and first chaotic push.
-- How exact should a cycle's rate be? It's a mean over 256 pushes, so where the period doesn't divide
-  256, it can be off by about 0.02. At 1.09394, `ada` is shown -0.054, and whole cycles give -0.039.
-  Averaging over whole cycles would mend that, and change the rates that are printed for such periods.
 
 ## Rules that must always hold
 1. The period that I'm told is the smallest whole number of pushes that repeats within tolerance.
@@ -25,6 +22,8 @@
 5. Where the answer table says that a period doubles, I find that period at the low end and twice
    that period at the high end.
 6. A push gets the same verdict in every command, whatever else was swept with it.
+7. The rate that I'm shown for a cycle is taken over a whole number of its cycles.
+8. A motion is called repeating only if that same rate is below zero at both step sizes.
 
 ## Other rules
 - Case, outer spaces, invisible characters and the way an accent is typed don't change an account.
@@ -37,6 +36,7 @@
   the first chaotic push to 0.006 above it. That push is looked for from 1.04 to 1.11.
 - A diagram's axis fits its own samples, so two diagrams may have different scales. Its points and
   rates come from the run with 128 steps.
+- For a run that has settled, both of `probe`'s rate columns show its cycle's rate.
 - The two step sizes have to agree on a period, but not on the cycle. At some pushes, such as 3 for
   `ada`, one run lands on the mirror image of the other's.
 - The answer table keeps the roster's order. A doubling that isn't found is shown as undecided, and so

@@ -46,23 +46,30 @@ angle 0 and speed 1.9. The angle and speed are sampled once per push, in stretch
 first stretch is discarded, and so are later ones until the motion settles or 24 have passed. A twin
 pendulum, put back 1e-8 away after each push, measures how quickly nearby starts separate.
 
+The rate of a run that settles is the mean over the latest whole cycles of its last stretch, as many
+as fit. For period 5, that's the last 255 pushes. Each step size goes by its own period, even if the
+two disagree. A run that doesn't settle has a rate for each of its last 8 stretches, and shows their
+mean. The steadiest cycles, with rates near -2.4, can be off by about 0.02 even over whole cycles.
+
 - **Repeating:** both runs settle on the same period. That's the smallest number of pushes, up to 64,
   for which every sample of the last stretch is within 1e-6 of its counterpart in the first cycle.
-  Nearby starts also have to close in, and no shorter cycle may fit within 1e-3.
+  The cycle's rate also has to be below zero, and no shorter cycle may fit within 1e-3.
 - **Chaotic:** neither run repeats, and in both, separation grows at a rate above 0.01 per push in
   each of the last 8 stretches. Chaos that would die out after the run's 6,144 pushes still counts.
 - **Undecided:** anything else, such as a push very near a doubling, or step sizes that disagree.
 
 ## What's proved, and what's tested
 
-The proofs take the simulation's samples and separation rates as they come, and stop where results
-are turned into text. They cover the calls that finish without a panic.
+The proofs take the simulation's samples and each push's growth in separation as they come, and stop
+where results are turned into text. They cover the calls that finish without a panic.
 
 Proved of a verdict:
 - It comes from one run at each step size, both set up with the pendulum and the push that were
   asked for. By its own count, each discards at least 256 pushes, and stops short of 6,144 only if
   it has settled.
 - A reported period repeats within tolerance at both step sizes, and no smaller one does.
+- A run that settles has the rate of its own period's latest whole cycles, as many as fit in 256
+  pushes. A motion is called repeating only if that same rate is below zero at both step sizes.
 - A motion is repeating, or chaotic, exactly when its runs meet the rule above, with those
   tolerances and that rate. Everything else is undecided.
 
@@ -83,7 +90,11 @@ Only tested:
 - The simulation, the distance between samples and the measuring of separation. They're compared with
   a linear oscillator, with the pendulum in Taylor's *Classical Mechanics*, with a plain solver on
   generated pendulums and pushes, and with a separate program's cycles and rates up to a push of 3.
-- That a run counts its pushes correctly, and that it's judged on its last samples and rates.
+- That a run counts its pushes correctly, and that it's judged on its last samples and growth. That,
+  and the rates of a run that doesn't settle, are compared with a plain model on generated pushes.
+- That the mean over whole cycles is a cycle's true rate. It's within 0.0005 of the rate that the
+  Floquet multiplier gives in seven of ada's windows of chaos, and within 0.02 for the steadiest
+  cycles that were tried.
 - That the rule for a period is strict enough to leave out a motion that's still settling.
 - That the doublings are found, that their brackets hold the true values, and their ratio.
 - Which spellings count as one account, that names keep the pendulums they have today, and that

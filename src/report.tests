@@ -27,7 +27,7 @@ test "the evidence for an undecided push shows how the step sizes disagree" {
   cases: List<(Push, Text, Text)> = [
     (1.08825, "64 5888 - -0.000 -0.000", "128 3584 8 -0.001 -0.001"),   // Only one has settled.
     (1.08902, "64 5888 - -0.000 -0.013", "128 5888 - +0.024 +0.017"),   // Only one is chaotic.
-    (1.08909, "64 1536 24 -0.009 -0.009", "128 512 48 -0.028 -0.028"),  // The periods differ.
+    (1.08909, "64 1280 24 -0.005 -0.005", "128 512 48 -0.028 -0.028"),  // The periods differ.
   ]
 
   (push, coarse, fine) = cases[each(0..3)]

@@ -20,10 +20,10 @@ const nudge = 1e-8
 
 pub data Run {
   step_size: StepSize,
-  discarded: Int,  // The number of pushes before the samples.
-  samples: List<State>,  // The state after each push of the last stretch.
+  discarded: Int,          // The number of pushes before the samples.
+  samples: List<State>,    // The state after each push of the last stretch.
   push_growth: List<F64>,  // For each of those pushes, ln(separation's growth).
-  growth: List<F64>,  // For each judged stretch, the mean of ln(separation's growth in one push).
+  growth: List<F64>,       // Its mean in each judged stretch, or if settled, just the cycle's rate.
 }
 
 // Returns the period, if the motion has settled into a stable cycle.
@@ -38,7 +38,15 @@ pub fn Run.period(self) -> Period? {
   if cycles.smallest_period(@samples, loose_tolerance) != period { return none }
 
   // Just past a doubling, the motion can linger on the old cycle, which is no longer stable.
-  if try @growth.last() < 0.0 { period } else { none }
+  if @cycle_growth(period) < 0.0 { period } else { none }
+}
+
+// Returns the mean growth over the last stretch's latest whole cycles. Separation grows in some
+// pushes of a cycle and shrinks in others, so a part of one would skew the mean.
+fn Run.cycle_growth(self, period: Period) -> F64 {
+  claim identical(result, cycle_rate(self, period))
+
+  mean(@push_growth[@push_growth.size % period..])
 }
 
 // The mean over the latest whole cycles of the last stretch, as many as fit.
@@ -51,9 +59,18 @@ pub spec fn cycle_rate(run: Run, period: Period) -> F64 {
 }
 
 // Returns how quickly nearby starts separate: an estimate of the Lyapunov exponent, per push.
-pub fn Run.mean_growth(self) -> F64 { mean(@growth) }
+pub fn Run.mean_growth(self) -> F64 {
+  claim if @growth is [only] and only < 0.0 { result == only }
 
-fn mean(values: [F64]) -> F64 { values.sum() / F64(values.size) }
+  mean(@growth)
+}
+
+fn mean(values: [F64]) -> F64 {
+  // The proof that cycle_growth equals cycle_rate needs this spelled out.
+  claim identical(result, values.sum() / F64(values.size))
+
+  values.sum() / F64(values.size)
+}
 
 pub fn follow(pendulum: Pendulum, push: Push, step_size: StepSize) -> Run {
   claim result.step_size == step_size
@@ -77,14 +94,13 @@ pub fn follow(pendulum: Pendulum, push: Push, step_size: StepSize) -> Run {
     invariant run.period() is none and run.growth.size == min(stretch - 1, 8)
 
     (samples, push_growth) = twins.watch_stretch(simulator)
-    growth = mean(push_growth)
     run.discarded = stretch * stretch_length
     run.samples = samples
+    run.growth.push(mean(push_growth))
     run.push_growth = push_growth
-    run.growth.push(growth)
     if run.growth.size > judged_stretches { _ = run.growth.remove(0) }
-    if run.period() is not none {
-      run.growth = [growth]  // The earlier stretches were early motion.
+    if run.period() is some(period) {
+      run.growth = [run.cycle_growth(period)]  // The earlier stretches were early motion.
       break
     }
   }
