@@ -1,19 +1,5 @@
 # Notes
 
-## Open questions
-- The spec doesn't say who may see the answers. The command has no secret, so a student who has it
-  can run `answers` too. If that matters, the teacher should hand out diagrams, and not the command.
-- The spec doesn't say whether `Ada` and `ada` are one account. Here they are.
-- Should more spellings be one account? `O'Brien` and `O’Brien` are two here, and so are names with
-  look-alike letters from other alphabets. Case follows Unicode's default rules, so the Turkish `İpek`
-  and `ipek` are two, as are `Işık` and `IŞIK`. Joining them would change those students' pendulums.
-- For how long must separation keep growing? Here it's to the end of a run of 6,144 pushes. The table
-  gives 1.08900 as the first chaotic push of `u180`, where the run with 128 steps would go on to settle
-  on period 40. Longer runs would make that rarer, but would be slower and change some answers.
-- Should the answer table warn of students with the same answers? It doesn't. `student7970` and
-  `student8614` share a pendulum, which happens in about one class of 60 in 28,000. `u37` and `u184`
-  have different pendulums, but the same four brackets and first chaotic push.
-
 ## Rules that must always hold
 1. The period that I'm told is the smallest whole number of pushes that repeats within tolerance.
 2. My motion is called chaotic only when separation keeps growing at both step sizes.
@@ -29,6 +15,9 @@
 - Case, outer spaces, invisible characters and the way an accent is typed don't change an account.
   Any run of spaces inside a name counts as one plain space. A name that looks blank, or has a control
   character or a mark that changes the direction of text, is refused.
+- No other spellings are joined, so that nobody's pendulum changes again. `O'Brien` and `O’Brien` are
+  two accounts, and so are names with look-alike letters from other alphabets. Case follows Unicode's
+  default rules, so the Turkish `İpek` and `ipek` are two, as are `Işık` and `IŞIK`.
 - Damping is from 0.495 to 0.505, and the rhythm is from 0.664 to 0.669.
 - A push is from 0 to 3, with at most five decimal places. The step sizes can't follow a much
   stronger one.
@@ -37,8 +26,11 @@
 - A diagram's axis fits its own samples, so two diagrams may have different scales. Its points and
   rates come from the run with 128 steps.
 - For a run that has settled, both of `probe`'s rate columns show its cycle's rate.
-- The two step sizes have to agree on a period, but not on the cycle. At some pushes, such as 3 for
-  `ada`, one run lands on the mirror image of the other's.
+- The two step sizes have to agree on a period, but not on the cycle. So runs that land on mirror
+  images of one cycle agree, as at 3 for `ada`, and the motion is repeating.
+- `answers` needs no secret, since a student can find all that it shows.
+- The answer table doesn't warn of students with the same answers. `student7970` and `student8614`
+  share a pendulum, which happens in about one class of 60 in 28,000.
 - The answer table keeps the roster's order. A doubling that isn't found is shown as undecided, and so
   are those after it.
 - Lines of a roster that look blank are skipped. A roster that's empty, or names an account twice, is

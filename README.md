@@ -55,7 +55,8 @@ mean. The steadiest cycles, with rates near -2.4, can be off by about 0.02 even 
   for which every sample of the last stretch is within 1e-6 of its counterpart in the first cycle.
   The cycle's rate also has to be below zero, and no shorter cycle may fit within 1e-3.
 - **Chaotic:** neither run repeats, and in both, separation grows at a rate above 0.01 per push in
-  each of the last 8 stretches. Chaos that would die out after the run's 6,144 pushes still counts.
+  each of the last 8 stretches. A run has 6,144 pushes at most, and chaos that would die out later
+  still counts.
 - **Undecided:** anything else, such as a push very near a doubling, or step sizes that disagree.
 
 ## What's proved, and what's tested

@@ -12,6 +12,13 @@ test "pendulum prints the student's equation" with scenarios {
   })
 }
 
+test "a name with a curly apostrophe is shown with its own pendulum" with scenarios {
+  heading = "Pendulum of O’Brien\n  angle'' + 0.500440 angle' + sin(angle) = push cos(0.666416 t)\n"
+  with_tool(() => {
+    expect run_command("pendulum O’Brien") == CommandResult { stdout: heading }
+  })
+}
+
 test "every command shows the pendulum of the account that's named" with scenarios {
   heading = "Pendulum of Grace\n  angle'' + 0.504420 angle' + sin(angle) = push cos(0.668698 t)\n"
   with_tool(() => {

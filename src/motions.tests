@@ -58,6 +58,11 @@ test "both runs of a chaotic motion separate at the rate that a separate program
   }
 }
 
+test "chaos that would die out after 6,144 pushes still counts" {
+  // If it went on, the fine run would settle on period 40.
+  expect observe(pendulum.for_account("u180"), 1.089).motion == :chaotic
+}
+
 test "right at a doubling, the motion is undecided" {
   expect observe(textbook, 1.06637).motion == :undecided  // The cycle loses stability at 1.066374.
 }

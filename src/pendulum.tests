@@ -19,6 +19,14 @@ test "a name that's pasted gets the same pendulum as when it's typed" {
   expect for_account(each("Ada\u{a0}Lovelace", "Ada  Lovelace")) == for_account("Ada Lovelace")
 }
 
+test "curly apostrophes, Turkish case and look-alike letters keep their own pendulums" {
+  expect for_account("O’Brien") == Pendulum { damping: 0.500440, rhythm: 0.666416 }
+  expect for_account("O'Brien") == Pendulum { damping: 0.503839, rhythm: 0.664537 }
+  expect for_account("İpek") != for_account("ipek")
+  expect for_account("Işık") != for_account("IŞIK")
+  expect for_account("\u{430}da") != for_account("ada")  // This begins with a Cyrillic letter.
+}
+
 // Returns every character that has a Unicode property.
 fn chars_with(property: Str) -> List<Char> {
   ranges = unicode.property_ranges(property) else panic("Unicode has this property")

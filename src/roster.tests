@@ -1,5 +1,9 @@
 expect parse("grace\nAda Lovelace") == ["grace", "Ada Lovelace"]
 
+// These two share a pendulum, and so their answers, but they're different accounts.
+expect pendulum.for_account("student7970") == pendulum.for_account("student8614")
+expect parse("student7970\nstudent8614") == ["student7970", "student8614"]
+
 // This is how a spreadsheet on Windows may save it.
 expect parse("\u{feff}grace\r\n\r\n  ada \r\n") == ["grace", "ada"]
 
