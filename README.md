@@ -36,7 +36,7 @@ This is `out/chaoslab diagram ada --step 0.002`:
     1.08800                      o           o             o o    period 4   -0.053
     1.09000                  ::#:.::::#.::. .::.:::       :####   chaotic    +0.185
     1.09200              #.:.::...:....::. .......:::.:::######   chaotic    +0.310
-    1.09400        oo                      oo        oo     o  o  period 10  -0.007
+    1.09400        oo                      oo        oo     o  o  period 10  -0.004
     1.09600  :..:... ............... .....  ... #.##:.::..:#####  chaotic    +0.445
 
 ## How a motion is judged
