@@ -1,5 +1,9 @@
 # Notes
 
+## Open questions
+- If the answer table has no chaotic push for a student, is a push `far` above 1.11, or only when it's
+  more than the tolerance above 1.11? For now it's the second. No such pendulum is known.
+
 ## Rules that must always hold
 1. The period that I'm told is the smallest whole number of pushes that repeats within tolerance.
 2. My motion is called chaotic only when separation keeps growing at both step sizes.
@@ -10,6 +14,10 @@
 6. A push gets the same verdict in every command, whatever else was swept with it.
 7. The rate that I'm shown for a cycle is taken over a whole number of its cycles.
 8. A motion is called repeating only if that same rate is below zero at both step sizes.
+9. My answer is right only if `probe` gives each of its pushes the needed verdict on my own pendulum.
+10. My marks never depend on a classmate's row.
+11. Every bracket and chaotic push in the answer table is marked right, at any tolerance.
+12. Marking a class takes no longer than its answer table.
 
 ## Other rules
 - Case, outer spaces, invisible characters and the way an accent is typed don't change an account.
@@ -35,5 +43,17 @@
   are those after it.
 - Lines of a roster that look blank are skipped. A roster that's empty, or names an account twice, is
   refused.
-- The exit code is 2 for a bad command line or roster, and 3 if the output couldn't be written. A
-  reader that goes away, as with `| head`, ends the command quietly with 141.
+- A sheet's headings are its very first row, so one that begins with a blank row is refused. Invisible
+  characters in a heading are ignored, like its spaces.
+- A cell or a row is blank if it has only spaces and invisible characters.
+- A sheet is refused if it has a stray quote, a line that ends in CR alone, a row that isn't blank
+  with more or fewer cells than the headings, no `account`, no question, or one of those twice.
+- A student's last row replaces all of their earlier ones, even where its cells are blank.
+- A row that names nobody on the roster gets a warning, and doesn't change the exit code. Rows are
+  numbered as a spreadsheet shows them, so a line break inside a cell doesn't count.
+- An answer's push is read as `probe` reads it, so `+1.09` and `1.090000` are both 1.09. One with an
+  exponent, a sixth decimal place that isn't 0, or a value above 3 is `unreadable`.
+- "right for grace" compares pushes by value, not by spelling. It's never added to a `chaos` answer.
+- `--csv` writes each name as the roster has it, even one that a spreadsheet would take for a formula.
+- The exit code is 2 for a bad command line, roster or sheet, and 3 if the output couldn't be written.
+  A reader that goes away, as with `| head`, ends the command quietly with 141.
