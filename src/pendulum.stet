@@ -18,7 +18,7 @@ pub fn looks_blank(name: Str) -> Bool { as_seen(name).is_empty() }
 pub fn account_key(account: Account) -> Text { unicode.name_key(as_seen(account)) }
 
 // Returns the name without its invisible characters, and with one plain space between its words.
-fn as_seen(name: Str) -> Text {
+pub fn as_seen(name: Str) -> Text {
   var visible = ""
   for c in name.chars {
     if not unicode.is_default_ignorable(c) { visible.push_char(c) }

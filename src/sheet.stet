@@ -1,0 +1,111 @@
+// Reads the sheet of answers that a class hands in.
+import csv
+import unicode
+import ./pendulum { Account }
+import ./questions { Question }
+
+pub type Problem =
+  | not_utf8
+  | not_csv(csv.ParseError)
+  | no_account
+  | no_question
+  | repeated(heading: Text)
+  | uneven(row: Int, cells: Int, headings: Int)
+
+Problem is Shown {
+  fn text(self) -> LogLine {
+    match self {
+      :not_utf8 => "the sheet isn't UTF-8 text"
+      :not_csv(error) => "the sheet isn't CSV: {error}"
+      :no_account => "the sheet's first row has no account heading"
+      :no_question => "the sheet's first row has no question, such as 1 -> 2 or chaos"
+      :repeated(heading) => "the sheet has the heading {heading} twice"
+      :uneven(row, cells, headings) =>
+        "row {row} of the sheet should have {headings} cells, like the headings, but has {cells}"
+    }
+  }
+}
+
+// The questions that were set, in their usual order, and the rows that aren't blank.
+pub data Sheet { questions: List<Question>, rows: List<Row> }
+
+pub data Row {
+  number: Int,           // As a spreadsheet shows it.
+  name: Text,            // As it's written.
+  key: Text?,            // The key of the account that it names, or none if it isn't a name.
+  replies: List<Reply>,  // One for each of the sheet's questions.
+}
+
+pub data Reply { question: Question, cell: Text }
+
+pub fn parse(text: Str) -> Sheet {
+  var reader = csv.reader_with_blank_lines(text.trim_prefix("\u{feff}"), ',')
+  if not read_row(edit reader) { fail Problem.no_account }
+  columns = find_columns(reader.row)
+
+  var rows = List<Row>()
+  while read_row(edit reader) {
+    if reader.row.all(cell => pendulum.looks_blank(cell)) { continue }
+    rows.push(columns.pick(reader.row_number, reader.row))
+  }
+
+  Sheet { questions: columns.questions.map(((question, _)) => question), rows }
+}
+
+fn read_row(edit reader: csv.Reader) -> Bool {
+  reader.next() catch error { fail Problem.not_csv(error) }
+}
+
+// Where the headings put the account and each question that was set.
+type Columns { count: Int, account: Int, questions: List<(Question, Int)> }
+
+fn find_columns(headings: [Text]) -> Columns {
+  account = find_column(headings, "account") else fail Problem.no_account
+  var questions = List<(Question, Int)>()
+  for question in Question.all {
+    if find_column(headings, question.heading) is some(column) {
+      questions.push((question, column))
+    }
+  }
+
+  if questions.is_empty() { fail Problem.no_question }
+  Columns { count: headings.size, account, questions }
+}
+
+fn find_column(headings: [Text], wanted: Str) -> Int? {
+  keys = headings.map(heading => heading_key(heading))
+  wanted_key = heading_key(wanted)
+  if keys.count(key => key == wanted_key) > 1 { fail Problem.repeated(wanted) }
+  keys.find(wanted_key)
+}
+
+fn heading_key(heading: Str) -> Text { pendulum.as_seen(heading).replace(" ", "").lower_ascii() }
+
+fn Columns.pick(self, number: Int, cells: [Text]) -> Row {
+  if cells.size != @count { fail Problem.uneven(number, cells.size, @count) }
+
+  name = unicode.trim(cells[@account])
+  Row {
+    number,
+    name,
+    key: Account.of(name).map(account => pendulum.account_key(account)),
+    replies: @questions.map(((question, column)) => Reply { question, cell: cells[column] }),
+  }
+}
+
+pub fn Sheet.rows_of(self, account: Account) -> List<Row> {
+  key = pendulum.account_key(account)
+  @rows.filter(row => row.key == key)
+}
+
+// Returns what's in the student's last row, or blank cells if they have none.
+pub fn Sheet.replies_of(self, account: Account) -> List<Reply> {
+  if @rows_of(account).last() is some(row) { return row.replies }
+  @questions.map(question => Reply { question, cell: "" })
+}
+
+// Returns the rows that name nobody on the roster.
+pub fn Sheet.strays(self, accounts: [Account]) -> List<Row> {
+  keys = Set.of(accounts.map(account => pendulum.account_key(account)))
+  @rows.filter(row => not (row.key is some(key) and keys.has(key)))
+}

@@ -1,0 +1,84 @@
+fn cells_of(sheet: Sheet, account: Account) -> List<Text> {
+  replies = sheet.replies_of(account)
+  expect replies.map(reply => reply.question) == sheet.questions
+  replies.map(reply => reply.cell)
+}
+
+test "headings are found in any order, case and spacing, and other columns are ignored" {
+  sheet =
+    parse("Note,CHAOS\u{200b},8 - > 16,, Acc ount,Note,1\u{a0}->2,16 -> 32\na,b,c,d,ada,e,f,g")
+  expect sheet.questions == [:one_to_two, :eight_to_sixteen, :chaos]
+  expect cells_of(sheet, "ada") == ["f", "c", "b"]
+}
+
+test "a sheet may have a byte order mark, CR LF and quoted cells" {
+  sheet = parse("\u{feff}\"account\",chaos\r\n\"Lovelace, Ada\",\"a \"\"b\"\"\r\nc\"\r\nbo,1\r\n")
+  expect cells_of(sheet, "Lovelace, Ada") == ["a \"b\"\r\nc"]
+  expect sheet.rows.map(row => row.number) == [2, 3]
+}
+
+test "a student's last row counts, even where it's blank" {
+  sheet = parse("account,1->2,chaos\nada,a,b\ngrace,c,d\nADA,,e\n")
+  expect cells_of(sheet, "ada") == ["", "e"]
+  expect cells_of(sheet, "grace") == ["c", "d"]
+  expect cells_of(sheet, "alan") == ["", ""]
+}
+
+expect parse("account,chaos") == Sheet { questions: [:chaos], rows: [] }
+
+expect parse(each("", "name,chaos\n", "\naccount,chaos\n", "account;chaos\n")) fails :no_account
+expect parse("account,1 -> 3\nada,1\n") fails :no_question
+expect parse("account,chaos,Account\n") fails :repeated("account")
+expect parse("2->4,account,2 -> 4\n") fails :repeated("2 -> 4")
+
+expect parse("account,chaos\n\nada\n") fails :uneven(3, 1, 2)
+expect parse("account,chaos\nada,1,096\n") fails :uneven(2, 3, 2)
+expect parse("account,chaos\nada,1.09,\n") fails :uneven(2, 3, 2)
+
+test "a sheet that isn't CSV is refused" {
+  row = each("ada,\"1.09", "ada,1.09\"", "ada,\"1\".09", "ada,1.09\rgrace,1.09")
+  expect parse("account,chaos\n{row}\n") fails :not_csv(_)
+}
+
+// A row that a sheet may have, and whose it is. Its chaos cell is put in place of the #.
+table Line     | written: Str                      | student: Str {
+  ada          | "9:00,ada,#"                      | "ada"
+  ada_shouted  | ",\" ADA\t\n\",#"                 | "ada"
+  ada_pasted   | "\"9:00,\nlate\",a\u{200b}da,#"   | "ada"
+  zoe_in_two   | ",Zoe\u{308},#"                   | "zoë"
+  grace_pasted | ",grace\u{a0} hopper,#"           | "Grace Hopper"
+  zoe_plain    | ",zoe,#"                          | "nobody"
+  grace_tabbed | ",Grace\tHopper,#"                | "nobody"
+  nameless     | ",,#"                             | "nobody"
+  only_a_time  | "9:00,,"                          | "nobody"
+  empty        | ""                                | ""
+  short_blank  | ","                               | ""
+  long_blank   | " ,\"\",\u{a0}\u{200b},\"\n\",\t" | ""
+}
+
+test "each row goes to its student, is a stray, or is skipped" (lines: List<Line>, is_crlf: Bool) {
+  var text = "time,account,chaos"
+  for i, line in lines {
+    text.add(if is_crlf { "\r\n" } else { "\n" })
+    text.add(line.written.replace("#", "{i}"))
+  }
+
+  sheet = parse(text)
+  class: List<Account> = ["ada", "zoë", "Grace Hopper", "alan"]
+  for account in class {
+    last = lines.find_last_where(line => line.student == account)
+    expect cells_of(sheet, account) == [last.map(i => "{i}") else ""]
+  }
+
+  var strays = List<Int>()
+  for i, line in lines {
+    if line.student == "nobody" { strays.push(i + 2) }
+  }
+
+  expect sheet.strays(class).map(row => row.number) == strays
+}
+
+test "any text below the headings is read or refused, without a panic" (text: Text) {
+  sheet = parse("account,chaos\n{text}") catch _ { return }
+  expect sheet.rows.all(row => row.replies.size == 1)
+}
