@@ -64,3 +64,5 @@ fn Marker.is_far(self, push: Push) -> Bool {
 }
 
 pub fn Paper.score(self) -> Int { @answers.count(answer => answer.mark is :right) }
+
+pub fn Marked.pushes(self) -> List<Push> { @probes.map(probe => probe.push) }
