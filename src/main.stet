@@ -1,12 +1,16 @@
 // Reads the command line and prints the result. No other module uses a port.
 import cli
+import error
 import io
 import ./answers
 import ./diagram
+import ./gradebook
+import ./marks
 import ./motions
 import ./pendulum { Account }
 import ./report
 import ./roster
+import ./sheet { Sheet }
 import ./sweeps { Range }
 import ./swing { Push }
 
@@ -16,6 +20,8 @@ type Command =
   | diagram(account: Account, Sweep)     // sweep the push, and draw the branching diagram
   | probe(account: Account, push: Push)  // classify the motion at one push, with the evidence
   | answers(roster: cli.FileOrDash)      // print the answer table for a file of account names
+  // mark the answers in a class's CSV sheet
+  | mark(roster: cli.FileOrDash, sheet: cli.FileOrDash, Marking)
 
 data Sweep {
   from: Push?,  // the weakest push. With no range, the sweep covers the road to chaos
@@ -26,11 +32,17 @@ data Sweep {
   where (from is none) == (to is none), "give both --from and --to, or neither",
     (from else 0) <= (to else 0), "--from is above --to"
 
+data Marking {
+  within: marks.Tolerance = 0.001,  // the widest bracket, and the furthest push past chaos
+}
+
 Command is cli.Cli
 
 Sweep is cli.Cli {
   from as "--from PUSH", to as "--to PUSH", step as "--step PUSH"
 }
+
+Marking is cli.Cli { within as "--within PUSH" }
 
 fn Sweep.range(self, variant: pendulum.Pendulum) -> Range {
   claim if @from is some(from) { result.from == from and result.to == @to }
@@ -50,9 +62,33 @@ fn Sweep.range(self, variant: pendulum.Pendulum) -> Range {
 }
 
 fn read_roster(file: cli.FileOrDash) -> List<Account> {
-  reader = io.reader_or_stdin(file.path())
-  text = reader.read_all().into_text() else fail roster.Problem.not_utf8
+  text = read_text(file) else fail roster.Problem.not_utf8
   roster.parse(text)
+}
+
+fn read_sheet(file: cli.FileOrDash) -> Sheet {
+  text = read_text(file) else fail sheet.Problem.not_utf8
+  sheet.parse(text)
+}
+
+// Returns none if it isn't UTF-8.
+fn read_text(file: cli.FileOrDash) -> Text? {
+  reader = io.reader_or_stdin(file.path())
+  reader.read_all().into_text()
+}
+
+fn mark_class(roster_file: cli.FileOrDash, sheet_file: cli.FileOrDash, marking: Marking) -> Text {
+  if roster_file.path() is none and sheet_file.path() is none {
+    fail error.other("the roster and the sheet can't both be standard input")
+  }
+
+  accounts = read_roster(roster_file)
+  handed_in = read_sheet(sheet_file)
+  for row in handed_in.strays(accounts) {
+    Log.line("chaoslab: row {row.number} is left out, since {row.name} isn't on the roster")
+  }
+
+  gradebook.as_text(handed_in.questions, marks.for_class(accounts, handed_in, marking.within))
 }
 
 fn run(command: Command) -> Text {
@@ -82,6 +118,7 @@ fn run(command: Command) -> Text {
       "{report.heading(account)}\n{report.evidence(observation)}"
     }
     :answers(file) => answers.for_class(read_roster(file))
+    :mark(roster_file, sheet_file, marking) => mark_class(roster_file, sheet_file, marking)
   }
 }
 

@@ -271,6 +271,142 @@ test "a roster that can't be used is refused before any work is done" with scena
   })
 }
 
+const every_heading = "account,1 -> 2,2 -> 4,4 -> 8,8 -> 16,chaos\n"
+
+test "mark gives every student a line, and says whose bracket was borrowed" with scenarios {
+  set_time_limit(120s)
+  rows = """
+    grace,1.078-1.079,1.08544-1.08547,1.0945-1.095,,1.09000
+    ada,1.07239-1.07246,1.08544-1.08547,1.08824-1.08826,1.08884-1.08885,1.09000
+
+    """
+
+  stdout = """
+    account  1 -> 2  2 -> 4  4 -> 8  8 -> 16  chaos  score
+    ada      right   right   right   right    right  5
+    grace    right   wrong   right   blank    wrong  2
+    alan     blank   blank   blank   blank    blank  0
+
+    grace, 2 -> 4, wrong: 1.08544 is period 2, 1.08547 is period 2; right for ada
+    grace, chaos, wrong: 1.09000 is period 2
+
+    """
+
+  with_tool(() => {
+    write_file("roster.txt", "ada\ngrace\nalan\n")
+    write_file("sheet.csv", "{every_heading}{rows}")
+    expect run_command("mark roster.txt sheet.csv") == CommandResult { stdout }
+  })
+}
+
+test "mark reads a spreadsheet's CSV, and warns of a row that names nobody" with scenarios {
+  set_time_limit(120s)
+  rows = [
+    "\u{feff}Time,Chaos,Account,1->2",
+    "9:00,1.09,ada,1.07-1.071",
+    "9:05,,GRACE ,\" 1.078 – 1.079\"",
+    ",,,",
+    "9:10,1.09,adda,1.072-1.073",
+    "\"9:15, sorry\",,ADA,1.0723-1.0725",
+  ]
+
+  stdout = """
+    account  1 -> 2  chaos  score
+    Ada      right   blank  1
+    grace    right   blank  1
+
+    """
+
+  stderr = "chaoslab: row 5 is left out, since adda isn't on the roster\n"
+  with_tool(() => {
+    write_file("roster.txt", "Ada\ngrace\n")
+    expect run_command("mark roster.txt -", input: "{rows.join("\r\n")}\r\n")
+      == CommandResult { stdout, stderr }
+  })
+}
+
+fn expect_ada_marks(options: Str, cells: Str, stdout: Str) {
+  with_tool(() => {
+    write_file("sheet.csv", "{every_heading}ada,{cells}\n")
+    expect run_command("mark - sheet.csv {options}", input: "ada\n") == CommandResult { stdout }
+  })
+}
+
+test "the needed verdicts aren't enough if an answer is far or wide" with scenarios {
+  set_time_limit(120s)
+  stdout = """
+    account  1 -> 2  2 -> 4  4 -> 8  8 -> 16     chaos  score
+    ada      right   far     wide    unreadable  far    1
+
+    ada, 2 -> 4, far: 1.46000 is period 2, 1.47000 is period 4
+    ada, 4 -> 8, wide: 1.08750 is period 4, 1.08851 is period 8
+    ada, chaos, far: 1.09101 is chaotic
+
+    """
+
+  expect_ada_marks("", "1.072-1.073,1.46-1.47,1.0875-1.08851,1.0889-1.0888,1.09101", stdout)
+}
+
+test "mark takes a tolerance, and accepts chaos before the table's" with scenarios {
+  set_time_limit(120s)
+  stdout = """
+    account  1 -> 2     2 -> 4  4 -> 8  8 -> 16  chaos  score
+    ada      undecided  wide    wrong   right    right  2
+
+    ada, 1 -> 2, undecided: 1.07240 is undecided, 1.07250 is period 2
+    ada, 2 -> 4, wide: 1.08500 is period 2, 1.08600 is period 4
+    ada, 4 -> 8, wrong: 1.08825 is undecided, 1.08900 is period 32
+
+    """
+
+  cells = "1.0724-1.0725,1.085-1.086,1.08825-1.089,1.0888-1.0889,1.0892"
+  expect_ada_marks("--within 0.0002", cells, stdout)
+}
+
+test "a sheet that can't be used is refused, with no marks and no warnings" with scenarios {
+  cases: List<(List<u8>, Text)> = [
+    (concat(["name,chaos\nada,1.09\n"]), "the sheet's first row has no account heading"),
+    (concat(["account,notes\n"]), "the sheet's first row has no question, such as 1 -> 2 or chaos"),
+    (concat(["account,chaos,Chaos\n"]), "the sheet has the heading chaos twice"),
+    (
+      concat(["account,chaos\nada,1.09\ngrace,1,096\n"]),
+      "row 3 of the sheet should have 2 cells, like the headings, but has 3",
+    ),
+    (
+      concat(["account,chaos\nnobody,1.09\nada,\"1.09\n"]),
+      "line 3 of the sheet isn't CSV: a quote isn't closed",
+    ),
+    (concat(["account,chaos\nada,1.09", [0x96]]), "the sheet isn't UTF-8 text"),
+  ]
+
+  with_tool(() => {
+    write_file("roster.txt", "ada\ngrace\n")
+    for (contents, message) in cases {
+      write_file("sheet.csv", contents)
+      expect run_command("mark roster.txt sheet.csv") == refusal(message)
+    }
+  })
+}
+
+test "mark refuses a bad command line or roster" with scenarios {
+  with_tool(() => {
+    write_file("roster.txt", "ada\n")
+    expect run_command("mark roster.txt sheet.csv")
+      == refusal("\"sheet.csv\": no such file or folder")
+
+    write_file("sheet.csv", "account,chaos\nada,1.09\n")
+    for within in ["0.0001", "0.00019", "0.01001"] {
+      expect run_command("mark roster.txt sheet.csv --within {within}")
+        == refusal("--within: must be from 0.0002 to 0.01 (see --help)")
+    }
+
+    expect run_command("mark - -", input: "ada\n")
+      == refusal("the roster and the sheet can't both be standard input")
+    expect run_command("mark - sheet.csv", input: "ada\nAda\n")
+      == refusal("lines 1 and 2 of the roster are the same account")
+  })
+}
+
 test "a reader that goes away ends the tool quietly" with scenarios {
   with_tool(() => {
     process = start_command("pendulum ada")

@@ -16,7 +16,7 @@ Problem is Shown {
   fn text(self) -> LogLine {
     match self {
       :not_utf8 => "the sheet isn't UTF-8 text"
-      :not_csv(error) => "the sheet isn't CSV: {error}"
+      :not_csv(error) => "line {error.line} of the sheet isn't CSV: {error.kind.message()}"
       :no_account => "the sheet's first row has no account heading"
       :no_question => "the sheet's first row has no question, such as 1 -> 2 or chaos"
       :repeated(heading) => "the sheet has the heading {heading} twice"
