@@ -1,4 +1,5 @@
 // The table of a class's marks, and the reasons for those that were lost.
+import csv
 import unicode
 import ./marks { Marked, Paper }
 import ./pendulum { Account }
@@ -17,6 +18,13 @@ pub fn as_text(questions: [Question], papers: [Paper]) -> Text {
 
   grid = unicode.format_table(rows(questions, papers), [])
   if reasons.is_empty() { grid } else { "{grid}\n{reasons}" }
+}
+
+// A gradebook matches students by name, so names aren't escaped as they would be for a spreadsheet.
+pub fn as_csv(questions: [Question], papers: [Paper]) -> Text {
+  var writer = csv.Writer.for_programs(',', line_ending: :lf)
+  for row in rows(questions, papers) { writer.write_row(row) }
+  writer.take_text()
 }
 
 fn rows(questions: [Question], papers: [Paper]) -> List<List<Text>> {

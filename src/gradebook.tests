@@ -53,3 +53,16 @@ test "a classmate is named only if a wrong bracket is their right one, for the s
   expect is_named
     == (mine is :wrong and theirs is :right and question is :one_to_two and low == 1 and high == 2)
 }
+
+test "CSV has only the table, with each name as it is and quotes only where they're needed" {
+  names: List<Account> = ["Ada Lovelace", "Hopper, Grace", "Al \"T\"", "@zoë"]
+  papers = names.map(name => paper(name, [marked(:one_to_two, :wrong, [1, 2])]))
+  expect as_csv([:one_to_two], papers).split('\n').list() == [
+    "account,1 -> 2,score",
+    "Ada Lovelace,wrong,0",
+    `"Hopper, Grace",wrong,0`,
+    `"Al ""T""",wrong,0`,
+    "@zoë,wrong,0",
+    "",
+  ]
+}

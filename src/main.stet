@@ -34,6 +34,7 @@ data Sweep {
 
 data Marking {
   within: marks.Tolerance = 0.001,  // the widest bracket, and the furthest push past chaos
+  csv: Bool,                        // print only the table, as CSV for a gradebook
 }
 
 Command is cli.Cli
@@ -88,7 +89,9 @@ fn mark_class(roster_file: cli.FileOrDash, sheet_file: cli.FileOrDash, marking: 
     Log.line("chaoslab: row {row.number} is left out, since {row.name} isn't on the roster")
   }
 
-  gradebook.as_text(handed_in.questions, marks.for_class(accounts, handed_in, marking.within))
+  papers = marks.for_class(accounts, handed_in, marking.within)
+  if marking.csv { return gradebook.as_csv(handed_in.questions, papers) }
+  gradebook.as_text(handed_in.questions, papers)
 }
 
 fn run(command: Command) -> Text {

@@ -363,6 +363,29 @@ test "mark takes a tolerance, and accepts chaos before the table's" with scenari
   expect_ada_marks("--within 0.0002", cells, stdout)
 }
 
+test "mark prints CSV for a gradebook" with scenarios {
+  set_time_limit(120s)
+  written = """
+    chaos,account,1 -> 2
+    1.091,ada,1.072-1.072391
+    "1,083","lovelace,  ada",1.066-1.0665
+
+    """
+
+  stdout = """
+    account,1 -> 2,chaos,score
+    "Lovelace, Ada",right,unreadable,1
+    ada,unreadable,right,1
+
+    """
+
+  with_tool(() => {
+    write_file("roster.txt", "Lovelace, Ada\nada\n")
+    write_file("sheet.csv", written)
+    expect run_command("mark roster.txt sheet.csv --csv") == CommandResult { stdout }
+  })
+}
+
 test "a sheet that can't be used is refused, with no marks and no warnings" with scenarios {
   cases: List<(List<u8>, Text)> = [
     (concat(["name,chaos\nada,1.09\n"]), "the sheet's first row has no account heading"),
