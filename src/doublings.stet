@@ -25,6 +25,8 @@ pub fn cascade(pendulum: Pendulum) -> List<Doubling> {
       and doubling.low < doubling.high
   }
 
+  claim every doubling in result { 1.04 <= doubling.low and doubling.high <= 1.11 }
+
   // Every push inside a bracket is undecided, as the answer table's legend says.
   claim every doubling in result {
     every between: Push {

@@ -1,5 +1,6 @@
 // Marks each student's answers against their own pendulum.
 import parallel
+import ./doublings
 import ./motions { Motion }
 import ./pendulum { Account, Pendulum }
 import ./questions { Question }
@@ -20,10 +21,40 @@ pub data Marked { question: Question, mark: Mark, probes: List<Probe> }
 pub data Paper { account: Account, answers: List<Marked> }
 
 pub fn for_class(accounts: [Account], sheet: Sheet, within: Tolerance) -> List<Paper> {
+  // Every student has a paper, in the roster's order, that's made from their own row alone.
+  claim result.size == accounts.size
+  claim every i, paper in result {
+    paper == for_student(accounts[i], sheet.replies_of(accounts[i]), within)
+  }
+
   parallel.map(accounts, account => for_student(account, sheet.replies_of(account), within))
 }
 
 fn for_student(account: Account, replies: [Reply], within: Tolerance) -> Paper {
+  spec own = pendulum.for_account(account)
+  claim result.account == account and result.answers.size == replies.size
+  claim every i, answer in result.answers {
+    answer.question == replies[i].question
+      and answer.mark == mark_due(own, sweeps.first_chaos(own), within, replies[i])
+  }
+
+  // An answer is right only if the student would see the needed verdicts by probing what they
+  // wrote.
+  claim every i, answer in result.answers {
+    if answer.mark is :right {
+      replies[i].question.read(replies[i].cell) is some(pushes)
+        and pushes.size == asked_for(answer.question).size
+        and every k, push in pushes {
+          motions.observe(own, push).motion == asked_for(answer.question)[k]
+        }
+    }
+  }
+
+  // The verdicts that a student is shown are their own too.
+  claim every answer in result.answers {
+    every probe in answer.probes { probe.motion == motions.observe(own, probe.push).motion }
+  }
+
   marker = Marker.new(account, within)
   Paper { account, answers: replies.map(reply => marker.mark(reply)) }
 }
@@ -38,6 +69,8 @@ fn Marker.new(account: Account, within: Tolerance) -> Marker {
 }
 
 fn Marker.mark(self, reply: Reply) -> Marked {
+  claim result.mark == mark_due(@variant, @first_chaos, @within, reply)
+
   question = reply.question
   if pendulum.looks_blank(reply.cell) { return Marked { question, mark: :blank, probes: [] } }
   pushes = question.read(reply.cell) else return Marked { question, mark: :unreadable, probes: [] }
@@ -66,3 +99,73 @@ fn Marker.is_far(self, push: Push) -> Bool {
 pub fn Paper.score(self) -> Int { @answers.count(answer => answer.mark is :right) }
 
 pub fn Marked.pushes(self) -> List<Push> { @probes.map(probe => probe.push) }
+
+// The specs spell out the verdicts and the limits, so that a change to one is noticed.
+spec fn asked_for(question: Question) -> [Motion] {
+  match question {
+    :one_to_two => [:repeating(1), :repeating(2)]
+    :two_to_four => [:repeating(2), :repeating(4)]
+    :four_to_eight => [:repeating(4), :repeating(8)]
+    :eight_to_sixteen => [:repeating(8), :repeating(16)]
+    :chaos => [:chaotic]
+  }
+}
+
+// A single push is treated as a bracket whose ends are the same.
+spec fn mark_due(variant: Pendulum, chaos: Push?, within: Tolerance, reply: Reply) -> Mark {
+  if pendulum.looks_blank(reply.cell) { return :blank }
+  pushes = reply.question.read(reply.cell) else return :unreadable
+  asked = asked_for(reply.question)
+  (low, high) = (pushes[0], pushes[pushes.size - 1])
+  (at_low, at_high) = (motions.observe(variant, low).motion, motions.observe(variant, high).motion)
+  if at_low is not :undecided and at_low != asked[0] { return :wrong }
+  if at_high is not :undecided and at_high != asked[asked.size - 1] { return :wrong }
+  if low < 1.04 or high - (chaos else 1.11) > within { return :far }
+  if high - low > within { return :wide }
+  if at_low is :undecided or at_high is :undecided { :undecided } else { :right }
+}
+
+// A student's marks are the same in any class, whatever the other rows hold.
+pub proof fn classmates_are_ignored(
+  class: [Account],
+  sheet: Sheet,
+  at: Int,
+  other_class: [Account],
+  other_sheet: Sheet,
+  other_at: Int,
+  within: Tolerance,
+) {
+  require 0 <= at < class.size and other_class.get(other_at) == class[at]
+  require sheet.questions == other_sheet.questions
+  require sheet.handed_in_by(class[at]) == other_sheet.handed_in_by(class[at])
+
+  claim for_class(class, sheet, within)[at] == for_class(other_class, other_sheet, within)[other_at]
+}
+
+pub proof fn table_chaos_is_right(account: Account, cell: Text, within: Tolerance) {
+  require sweeps.first_chaos(pendulum.for_account(account)) is some(chaos)
+    and Question.chaos.read(cell) == [chaos]
+  require not pendulum.looks_blank(cell)
+
+  claim for_student(account, [Reply { question: :chaos, cell }], within).answers[0].mark is :right
+}
+
+// That the table's brackets are this narrow, and come before chaos, depends on the simulation.
+pub proof fn table_bracket_is_right(
+  account: Account,
+  found: doublings.Doubling,
+  reply: Reply,
+  within: Tolerance,
+) {
+  require doublings.cascade(pendulum.for_account(account)).has(found)
+  require found.high - found.low <= 0.0002
+  require if sweeps.first_chaos(pendulum.for_account(account)) is some(chaos) {
+    found.high <= chaos
+  }
+
+  require reply.question.doubling_from == found.period
+  require reply.question.read(reply.cell) == [found.low, found.high]
+  require not pendulum.looks_blank(reply.cell)
+
+  claim for_student(account, [reply], within).answers[0].mark is :right
+}

@@ -20,6 +20,10 @@ pub fn Question.needed(self) -> List<Motion> {
 
 // Returns an answer's pushes, or none if it isn't in the form that this question takes.
 pub fn Question.read(self, cell: Str) -> List<Push>? {
+  claim if result is some(pushes) {
+    if self is :chaos { pushes.size == 1 } else { pushes is [low, high] and low < high }
+  }
+
   if self is :chaos { return [try read_push(cell)] }
 
   // It's the last hyphen that joins the pushes, since the first push may be written -0.

@@ -93,15 +93,23 @@ fn Columns.pick(self, number: Int, cells: [Text]) -> Row {
   }
 }
 
-pub fn Sheet.rows_of(self, account: Account) -> List<Row> {
-  key = pendulum.account_key(account)
-  @rows.filter(row => row.key == key)
-}
-
 // Returns what's in the student's last row, or blank cells if they have none.
 pub fn Sheet.replies_of(self, account: Account) -> List<Reply> {
-  if @rows_of(account).last() is some(row) { return row.replies }
+  claim if @handed_in_by(account).last() is some(replies) {
+    result == replies
+  } else {
+    result == @questions.map(question => Reply { question, cell: "" })
+  }
+
+  key = pendulum.account_key(account)
+  if @rows.filter(row => row.key == key).last() is some(row) { return row.replies }
   @questions.map(question => Reply { question, cell: "" })
+}
+
+// What's in each of the rows that name this student, in order.
+pub spec fn Sheet.handed_in_by(self, account: Account) -> [List<Reply>] {
+  key = pendulum.account_key(account)
+  @rows.filter(row => row.key == key).map(row => row.replies)
 }
 
 // Returns the rows that name nobody on the roster.
