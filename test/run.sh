@@ -39,6 +39,8 @@ echo ada > roster
 for command in --help 'pendulum ada' 'probe ada 1' 'diagram ada --from 1 --to 1' 'answers roster'; do
   expect_lost_output $command >&-
 done
+echo account,chaos > sheet
+expect_lost_output mark roster sheet >&-
 if [ -w /dev/full ]; then expect_lost_output pendulum ada > /dev/full; fi
 
 # The default diagram shows the whole road, fits 80 columns, and is the same every time.
