@@ -55,5 +55,6 @@
   exponent, a sixth decimal place that isn't 0, or a value above 3 is `unreadable`.
 - "right for grace" compares pushes by value, not by spelling. It's never added to a `chaos` answer.
 - `--csv` writes each name as the roster has it, even one that a spreadsheet would take for a formula.
+  A name is quoted only if it has a comma or a quote, or begins with a byte order mark.
 - The exit code is 2 for a bad command line, roster or sheet, and 3 if the output couldn't be written.
   A reader that goes away, as with `| head`, ends the command quietly with 141.

@@ -14,6 +14,7 @@ Build it with `stet release -o out/chaoslab`. Then:
     out/chaoslab diagram ada --from 1.087 --to 1.09   # a closer look
     out/chaoslab probe ada 1.0886                     # the evidence at one push
     printf 'ada\ngrace\n' | out/chaoslab answers -    # the teacher's table
+    out/chaoslab mark roster.txt sheet.csv            # the class's marks
 
 `answers` also takes a file with one account name on each line. It gives four period doublings for
 each student, and their first chaotic push. It takes about two seconds a student on four cores.
@@ -38,6 +39,47 @@ This is `out/chaoslab diagram ada --step 0.002`:
     1.09200              #.:.::...:....::. .......:::.:::######   chaotic    +0.310
     1.09400        oo                      oo        oo     o  o  period 10  -0.004
     1.09600  :..:... ............... .....  ... #.##:.::..:#####  chaotic    +0.445
+
+## Marking a class
+
+`mark ROSTER SHEET` takes the same roster as `answers`, and a spreadsheet saved as UTF-8 CSV. One of
+the two may be `-`. The sheet's first row has the heading `account`, and whichever questions were
+set, out of `1 -> 2`, `2 -> 4`, `4 -> 8`, `8 -> 16` and `chaos`. Their order, case and spaces don't
+matter, and other columns are ignored. Only a student's last row counts, and a row that names nobody
+on the roster is left out with a warning.
+
+A doubling's answer is a bracket: two different pushes, the weaker first, joined by a hyphen or an en
+dash. `1 -> 2` needs period 1 at the first and period 2 at the second, and so on. `chaos` needs one
+chaotic push. With `ada`, `grace` and `alan` on the roster, this sheet
+
+    account,2 -> 4,chaos
+    grace,1.08544-1.08547,1.09
+    ada,1.08544-1.08547,1.0892
+
+gets these marks:
+
+    account  2 -> 4  chaos  score
+    ada      right   right  2
+    grace    wrong   wrong  0
+    alan     blank   blank  0
+
+    grace, 2 -> 4, wrong: 1.08544 is period 2, 1.08547 is period 2; right for ada
+    grace, chaos, wrong: 1.09000 is period 2
+
+An answer gets the first of these that applies, and the score counts those that are `right`.
+
+1. `blank`: the cell is blank, or the student has no row.
+2. `unreadable`: it isn't in the form above. Pushes are written as for `probe`, but with no exponent.
+3. `wrong`: a push has a decided verdict other than the one needed.
+4. `far`: a push is below 1.04, or more than the tolerance above the answer table's chaotic push. If
+   the table has none, 1.11 stands in for it.
+5. `wide`: the bracket's ends are more than the tolerance apart.
+6. `undecided`: a push is undecided.
+7. `right`.
+
+The tolerance is 0.001, and `--within` sets it to anything from 0.0002 to 0.01. "right for ada" names
+the first classmate who was right with the very pushes of a wrong bracket. `--csv` prints only the
+table, as CSV for a gradebook.
 
 ## How a motion is judged
 
@@ -87,6 +129,14 @@ Proved of the commands:
   none of those is chaotic. The default diagram has a line for it, and no earlier chaotic line from
   1.04 on. That the diagram doesn't begin below 1.04 is only tested, on the four extreme pendulums.
 
+Proved of the marks, once the sheet's rows and each cell's pushes have been read:
+- Each student is marked in the roster's order, on the last row that names them. Each answer gets the
+  first mark that applies in the list above, on that student's own pendulum.
+- An answer is right only if `probe` gives each of its pushes the needed verdict on that pendulum.
+- A student's marks are the same in any class, whatever their classmates' rows hold.
+- The answer table's chaotic push is right at any tolerance. So is each of its brackets that's no
+  wider than 0.0002 and ends no later than that push. That they all are so is only tested.
+
 Only tested:
 - The simulation, the distance between samples and the measuring of separation. They're compared with
   a linear oscillator, with the pendulum in Taylor's *Classical Mechanics*, with a plain solver on
@@ -101,9 +151,13 @@ Only tested:
 - Which spellings count as one account, that names keep the pendulums they have today, and that
   classmates get different ones. There are 50 million pendulums, so two names could share one by chance.
 - Reading the command line, and that a good roster is accepted with every name in order.
-- The exit codes, and all the text, including the evidence, the diagram and the answer table.
+- Reading a sheet: its headings, whose each row is, what's blank, and the pushes that a cell holds.
+- That the table's answers are all marked right as they're printed. That's tried on the four extreme
+  pendulums, and on a class of 60, whose marking also has to take no longer than its table.
+- The exit codes, and all the text, including the evidence, the diagram and the answer table. For
+  `mark`, that includes the warnings, the scores, the reasons and the classmate who's named.
 
-The ranges of a push, a step and a width, and what an account name may hold, are checked at run
-time, as they're read.
+The ranges of a push, a step, a width and a tolerance, and what an account name may hold, are checked
+at run time, as they're read.
 
-slow/class.sh runs a class of 60 through the built program.
+slow/class.sh runs that class of 60 through the built program.
