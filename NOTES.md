@@ -1,23 +1,26 @@
 # Notes
 
 ## Open questions
-- If the answer table has no chaotic push for a student, is a push `far` above 1.11, or only when it's
-  more than the tolerance above 1.11? For now it's the second. No such pendulum is known.
+- `--brief` rounds "to four decimal places", but which way? The nearest value would break rules 5 and
+  11 for most brackets: ada's `1.07239-1.07246` would begin at 1.0724, which is undecided. So for now
+  a bracket is rounded outward, which also fits every case in the ticket.
 
 ## Rules that must always hold
 1. The period that I'm told is the smallest whole number of pushes that repeats within tolerance.
 2. My motion is called chaotic only when separation keeps growing at both step sizes.
 3. Anything else stays undecided: I'm never given a guess.
 4. My account name always gets the same pendulum.
-5. Where the answer table says that a period doubles, I find that period at the low end and twice
-   that period at the high end.
+5. Where the answer table, full or brief, says that a period doubles, I find that period at the low
+   end and twice that period at the high end.
 6. A push gets the same verdict in every command, whatever else was swept with it.
 7. The rate that I'm shown for a cycle is taken over a whole number of its cycles.
 8. A motion is called repeating only if that same rate is below zero at both step sizes.
 9. My answer is right only if `probe` gives each of its pushes the needed verdict on my own pendulum.
 10. My marks never depend on a classmate's row.
-11. Every bracket and chaotic push in the answer table is marked right, at any tolerance.
+11. Every bracket and chaotic push in the answer table, full or brief, is marked right, at any
+    tolerance.
 12. Marking a class takes no longer than its answer table.
+13. If no name is wider than nine columns, no line of the brief table is wider than 80.
 
 ## Other rules
 - Case, outer spaces, invisible characters and the way an accent is typed don't change an account.
@@ -41,6 +44,9 @@
   share a pendulum, which happens in about one class of 60 in 28,000.
 - The answer table keeps the roster's order. A doubling that isn't found is shown as undecided, and so
   are those after it.
+- The brief table rounds a bracket's low end down and its high end up. If the rounded ends don't have
+  the two periods, that bracket alone is shown as undecided.
+- A long name widens the first column of either table, and is never cut short.
 - Lines of a roster that look blank are skipped. A roster that's empty, or names an account twice, is
   refused.
 - A sheet's headings are its very first row, so one that begins with a blank row is refused. Invisible
@@ -53,6 +59,8 @@
   numbered as a spreadsheet shows them, so a line break inside a cell doesn't count.
 - An answer's push is read as `probe` reads it, so `+1.09` and `1.090000` are both 1.09. One with an
   exponent, a sixth decimal place that isn't 0, or a value above 3 is `unreadable`.
+- If a student's table has no chaotic push, a push is `far` when it's more than the tolerance above
+  1.11.
 - "right for grace" compares pushes by value, not by spelling. It's never added to a `chaos` answer.
 - `--csv` writes each name as the roster has it, even one that a spreadsheet would take for a formula.
   A name is quoted only if it has a comma or a quote, or begins with a byte order mark.
