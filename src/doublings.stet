@@ -99,6 +99,20 @@ fn end_of_cycle(period: Period, range: Range, motion_at: pure fn(Push) -> Motion
   low
 }
 
+// Returns the bracket with its ends rounded outward to four decimal places, since the pushes inside
+// it are undecided. Returns none unless the new ends still have the two periods.
+pub fn Doubling.rounded(self, motion_at: pure fn(Push) -> Motion) -> Doubling? {
+  low: Push = @low.round(4, :floor) else panic("a push is at least 0")
+  high: Push = @high.round(4, :ceiling) else panic("a push is at most 3")
+  if motion_at(low) == :repeating(@period)
+      and motion_at(high) is :repeating(doubled)
+      and doubled == 2 * @period {
+    return Doubling { period: @period, low, high }
+  }
+
+  none
+}
+
 // Returns how many times longer period 2 lasts than period 4. The same ratio for ever longer
 // periods approaches Feigenbaum's constant, 4.669.
 pub fn ratio(cascade: [Doubling]) -> F64? {

@@ -34,6 +34,28 @@ test "a stray undecided push isn't taken for the end of the cycle" {
   expect found == Doubling { period: 2, low: 1.05, high: 1.05001 }
 }
 
+test "a bracket is rounded outward, and no further than it has to be" (offset: Offset, gap: Gap) {
+  low: Push = wide.from + finest_step * offset
+  found = Doubling { period: 2, low, high: low + finest_step * (gap + 1) }
+  expect found.rounded(push => made_up(push, low, gap, :repeating(4))) is some(rounded)
+    and rounded.period == 2
+    and rounded.low % 0.0001 == 0
+    and rounded.high % 0.0001 == 0
+    and found.low - 0.0001 < rounded.low <= found.low
+    and found.high <= rounded.high < found.high + 0.0001
+}
+
+test "a bracket isn't rounded to a push that has another verdict" {
+  stray: Push = each(1.05, 1.0501)
+  other: Motion = each(:repeating(1), :repeating(8), :chaotic, :undecided)
+  found = Doubling { period: 2, low: 1.05004, high: 1.05006 }
+  rounded = found.rounded(push => {
+    if push == stray { other } else { made_up(push, found.low, 1, :repeating(4)) }
+  })
+
+  expect rounded is none
+}
+
 test "the ratio compares periods 2 and 4, from the middles of their brackets" {
   found = [
     Doubling { period: 1, low: 0.99, high: 1.01 },
