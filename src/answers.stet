@@ -62,12 +62,14 @@ const legend = """
 
 fn format(answers: [Answer]) -> Text {
   var header: List<Text> = ["account", "damping", "rhythm"]
-  for period in doublings.periods { header.push("{period} -> {2 * period}") }
+  header.append(doubling_headings())
   header.append(["ratio", "chaos", "rates"])
 
   rows = [header] + answers.map(answer => answer.cells())
   "{unicode.format_table(rows, [])}\n{legend}"
 }
+
+fn doubling_headings() -> List<Text> { doublings.periods.map(period => "{period} -> {2 * period}") }
 
 fn Answer.cells(self) -> List<Text> {
   var cells: List<Text> = [@account, "{@variant.damping}", "{@variant.rhythm}"]
@@ -84,4 +86,51 @@ fn Answer.cells(self) -> List<Text> {
   }
 
   cells
+}
+
+// A row of the brief table. A bracket is none if its rounded ends don't have the two periods.
+data BriefAnswer { account: Account, brackets: List<Doubling?>, chaos: Push? }
+
+pub fn brief_for_class(accounts: [Account]) -> Text {
+  format_brief(parallel.map(accounts, account => solve_brief(account)))
+}
+
+fn solve_brief(account: Account) -> BriefAnswer {
+  variant = pendulum.for_account(account)
+  brackets = doublings.cascade(variant)
+    .map(found => { found.rounded(push => motions.observe(variant, push).motion) })
+
+  // Chaos is looked for by steps of 0.0005, so its push needs no rounding.
+  BriefAnswer { account, brackets, chaos: sweeps.first_chaos(variant) }
+}
+
+fn format_brief(answers: [BriefAnswer]) -> Text {
+  var header: List<Text> = ["account"]
+  header.append(doubling_headings())
+  header.push("chaos")
+
+  unicode.format_table([header] + answers.map(answer => answer.cells()), [])
+}
+
+fn BriefAnswer.cells(self) -> List<Text> {
+  var cells: List<Text> = [@account]
+  for i in 0..doublings.periods.size {
+    if @brackets.get(i) is some(some(bracket)) {
+      cells.push("{four_places(bracket.low)}-{four_places(bracket.high)}")
+    } else {
+      cells.push("undecided")
+    }
+  }
+
+  cells.push(@chaos.map(push => "{four_places(push)}") else "undecided")
+  cells
+}
+
+type BriefPush = Decimal(4)
+
+// This never rounds, so the push that's printed is the one that was probed.
+fn four_places(push: Push) -> BriefPush {
+  require push.units % 10 == 0
+
+  BriefPush.units(push.units / 10)
 }

@@ -46,3 +46,46 @@ test "a large class has a row for each student, in order" {
   lines = format(answers).lines()
   for i, answer in answers { expect lines[i + 1].starts_with("{answer.account} ") }
 }
+
+test "the brief table shows what's missing as undecided, and is 80 columns at its widest" {
+  first = Doubling { period: 1, low: 1.06, high: 1.0601 }
+  second = Doubling { period: 2, low: 1.0799, high: 1.08 }
+  third = Doubling { period: 4, low: 1.0999, high: 1.1 }
+  fourth = Doubling { period: 8, low: 1.1098, high: 1.11 }
+  printed = format_brief([
+    BriefAnswer { account: "zoe", brackets: [first, none, third, fourth], chaos: none },
+    BriefAnswer { account: "Émilie389", brackets: [first, second], chaos: 1.1 },
+    BriefAnswer { account: "山田太郎", brackets: [], chaos: 1.0875 },
+  ])
+
+  expect printed == """
+    account    1 -> 2         2 -> 4         4 -> 8         8 -> 16        chaos
+    zoe        1.0600-1.0601  undecided      1.0999-1.1000  1.1098-1.1100  undecided
+    Émilie389  1.0600-1.0601  1.0799-1.0800  undecided      undecided      1.1000
+    山田太郎   undecided      undecided      undecided      undecided      1.0875
+
+    """
+
+  expect unicode.display_width(printed.lines()[1]) == 80
+}
+
+type ShortName = Account where unicode.display_width(it) <= 9
+type TenThousandths = Int where 0 <= it <= 30_000
+
+fn push_at(count: TenThousandths) -> Push { swing.Strength.units(10 * count) }
+
+test "with names of up to nine columns, no line of the brief table is wider than 80" (
+  rows: [(ShortName, [(TenThousandths, TenThousandths)?; 4], TenThousandths?)],
+) {
+  answers = rows.map(((account, ends, chaos)) => BriefAnswer {
+    account,
+    brackets: ends.map(pair => pair.map(((low, high)) => {
+      Doubling { period: 1, low: push_at(low), high: push_at(high) }
+    })),
+    chaos: chaos.map(count => push_at(count)),
+  })
+
+  lines = format_brief(answers).lines()
+  expect lines.size == answers.size + 1
+  for line in lines { expect unicode.display_width(line) <= 80 }
+}

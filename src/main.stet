@@ -19,7 +19,8 @@ type Command =
   | pendulum(account: Account)           // print a student's pendulum
   | diagram(account: Account, Sweep)     // sweep the push, and draw the branching diagram
   | probe(account: Account, push: Push)  // classify the motion at one push, with the evidence
-  | answers(roster: cli.FileOrDash)      // print the answer table for a file of account names
+  // print the answer table for a file of account names
+  | answers(roster: cli.FileOrDash, Layout)
   // mark the answers in a class's CSV sheet
   | mark(roster: cli.FileOrDash, sheet: cli.FileOrDash, Marking)
 
@@ -32,6 +33,10 @@ data Sweep {
   where (from is none) == (to is none), "give both --from and --to, or neither",
     (from else 0) <= (to else 0), "--from is above --to"
 
+data Layout {
+  brief: Bool,  // print only the answers, to four decimal places, in a narrower table
+}
+
 data Marking {
   within: marks.Tolerance = 0.001,  // the widest bracket, and the furthest push past chaos
   csv: Bool,                        // print only the table, as CSV for a gradebook
@@ -42,6 +47,8 @@ Command is cli.Cli
 Sweep is cli.Cli {
   from as "--from PUSH", to as "--to PUSH", step as "--step PUSH"
 }
+
+Layout is cli.Cli
 
 Marking is cli.Cli { within as "--within PUSH" }
 
@@ -120,7 +127,10 @@ fn run(command: Command) -> Text {
       observation = motions.observe(pendulum.for_account(account), push)
       "{report.heading(account)}\n{report.evidence(observation)}"
     }
-    :answers(file) => answers.for_class(read_roster(file))
+    :answers(file, layout) => {
+      accounts = read_roster(file)
+      if layout.brief { answers.brief_for_class(accounts) } else { answers.for_class(accounts) }
+    }
     :mark(roster_file, sheet_file, marking) => mark_class(roster_file, sheet_file, marking)
   }
 }
