@@ -1,6 +1,6 @@
 #!/bin/sh
-# Checks that a class of 60 gets a complete answer table, that its answers are marked right, and that
-# marking takes no longer than the table. Set PROGRAM to the built program.
+# Checks that a class of 60 gets complete answer tables, full and brief, that their answers are marked
+# right, and that marking takes no longer than the table. Set PROGRAM to the built program.
 set -eu
 
 roster=$(mktemp)
@@ -22,6 +22,13 @@ mark_seconds=$(($(date +%s) - started))
 echo "$marks"
 full=$(echo "$marks" | grep -c '^student.* 5$')
 [ "$full" = 60 ] || { echo "only $full of 60 students have full marks"; exit 1; }
+
+brief=$("$PROGRAM" answers "$roster" --brief)
+echo "$brief"
+echo "$brief" | awk 'length > 80 { print "too wide: " $0; exit 1 }'
+full=$(echo "$brief" | sed 's/   */,/g' | "$PROGRAM" mark "$roster" - --within 0.0002 |
+  grep -c '^student.* 5$')
+[ "$full" = 60 ] || { echo "only $full of 60 students have full marks by the brief table"; exit 1; }
 
 echo "The table took $table_seconds s, and marking took $mark_seconds s."
 [ "$mark_seconds" -le "$table_seconds" ]

@@ -60,10 +60,16 @@ test "even the most unusual pendulums' table answers are right, at either extrem
   cascade = doublings.cascade(variant)
   chaos = sweeps.first_chaos(variant) else panic("each of these has a chaotic push")
   cells: List<Text> = cascade.map(doubling => "{doubling.low}-{doubling.high}") + ["{chaos}"]
+  brief = cascade.filter_map(found => found.rounded(push => motions.observe(variant, push).motion))
+  expect brief.size == 4
+
   tolerances: List<Tolerance> = [0.0002, 0.01]
   for within in tolerances {
     marker = Marker { variant, first_chaos: chaos, within }
     for i, question in Question.all { expect marker.mark_of(question, cells[i]) == :right }
+    for i, bracket in brief {
+      expect marker.mark_of(Question.all[i], "{bracket.low}-{bracket.high}") == :right
+    }
   }
 }
 
