@@ -92,10 +92,32 @@ fn Answer.cells(self) -> List<Text> {
 data BriefAnswer { account: Account, brackets: List<Doubling?>, chaos: Push? }
 
 pub fn brief_for_class(accounts: [Account]) -> Text {
+  // The table is made from each student's own answer, in the roster's order.
+  claim result == format_brief(accounts.map(account => solve_brief(account)))
+
   format_brief(parallel.map(accounts, account => solve_brief(account)))
 }
 
 fn solve_brief(account: Account) -> BriefAnswer {
+  // It has the full table's chaotic push, and its brackets rounded outward.
+  spec own = pendulum.for_account(account)
+  claim result.account == account and result.chaos == sweeps.first_chaos(own)
+  claim result.brackets.size == doublings.cascade(own).size
+  claim every i, found in doublings.cascade(own) {
+    result.brackets[i] == found.rounded(push => motions.observe(own, push).motion)
+  }
+
+  // A student who probes the rounded answers sees what their headings say.
+  claim every i, rounded in result.brackets {
+    if rounded is some(bracket) {
+      probed(account, bracket.low) == :repeating(doublings.periods[i])
+        and probed(account, bracket.high) is :repeating(doubled)
+        and doubled == 2 * doublings.periods[i]
+    }
+  }
+
+  claim if result.chaos is some(push) { probed(account, push) is :chaotic and push.units % 10 == 0 }
+
   variant = pendulum.for_account(account)
   brackets = doublings.cascade(variant)
     .map(found => { found.rounded(push => motions.observe(variant, push).motion) })
@@ -131,6 +153,8 @@ type BriefPush = Decimal(4)
 // This never rounds, so the push that's printed is the one that was probed.
 fn four_places(push: Push) -> BriefPush {
   require push.units % 10 == 0
+
+  claim 10 * result.units == push.units
 
   BriefPush.units(push.units / 10)
 }

@@ -102,6 +102,24 @@ fn end_of_cycle(period: Period, range: Range, motion_at: pure fn(Push) -> Motion
 // Returns the bracket with its ends rounded outward to four decimal places, since the pushes inside
 // it are undecided. Returns none unless the new ends still have the two periods.
 pub fn Doubling.rounded(self, motion_at: pure fn(Push) -> Motion) -> Doubling? {
+  claim if result is some(bracket) {
+    bracket.period == @period
+      and motion_at(bracket.low) == :repeating(@period)
+      and motion_at(bracket.high) is :repeating(doubled)
+      and doubled == 2 * @period
+  }
+
+  // Each end moves by less than 0.0001, and no bracket that would do is withheld.
+  claim if result is some(bracket) { is_rounded_outward(self, bracket.low, bracket.high) }
+  claim every low: Push, high: Push {
+    if is_rounded_outward(self, low, high)
+        and motion_at(low) == :repeating(@period)
+        and motion_at(high) is :repeating(doubled)
+        and doubled == 2 * @period {
+      result is not none
+    }
+  }
+
   low: Push = @low.round(4, :floor) else panic("a push is at least 0")
   high: Push = @high.round(4, :ceiling) else panic("a push is at most 3")
   if motion_at(low) == :repeating(@period)
@@ -111,6 +129,13 @@ pub fn Doubling.rounded(self, motion_at: pure fn(Push) -> Motion) -> Doubling? {
   }
 
   none
+}
+
+pub spec fn is_rounded_outward(found: Doubling, low: Push, high: Push) -> Bool {
+  low.units % 10 == 0
+    and high.units % 10 == 0
+    and 0 <= found.low.units - low.units < 10
+    and 0 <= high.units - found.high.units < 10
 }
 
 // Returns how many times longer period 2 lasts than period 4. The same ratio for ever longer

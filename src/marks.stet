@@ -169,3 +169,27 @@ pub proof fn table_bracket_is_right(
 
   claim for_student(account, [reply], within).answers[0].mark is :right
 }
+
+// Rounding outward keeps a bracket this narrow within the least tolerance.
+pub proof fn brief_bracket_is_right(
+  account: Account,
+  found: doublings.Doubling,
+  bracket: doublings.Doubling,
+  reply: Reply,
+  within: Tolerance,
+) {
+  require doublings.cascade(pendulum.for_account(account)).has(found)
+  require found.high - found.low <= 0.0001
+  require if sweeps.first_chaos(pendulum.for_account(account)) is some(chaos) {
+    found.high <= chaos
+  }
+
+  require found.rounded(push => motions.observe(pendulum.for_account(account), push).motion)
+    == bracket
+
+  require reply.question.doubling_from == found.period
+  require reply.question.read(reply.cell) == [bracket.low, bracket.high]
+  require not pendulum.looks_blank(reply.cell)
+
+  claim for_student(account, [reply], within).answers[0].mark is :right
+}
