@@ -14,10 +14,21 @@ Build it with `stet release -o out/chaoslab`. Then:
     out/chaoslab diagram ada --from 1.087 --to 1.09   # a closer look
     out/chaoslab probe ada 1.0886                     # the evidence at one push
     printf 'ada\ngrace\n' | out/chaoslab answers -    # the teacher's table
+    out/chaoslab answers roster.txt --brief           # just its answers, to fit a page
     out/chaoslab mark roster.txt sheet.csv            # the class's marks
 
 `answers` also takes a file with one account name on each line. It gives four period doublings for
 each student, and their first chaotic push. It takes about two seconds a student on four cores.
+
+`--brief` prints only those answers, to four decimal places. It fits 80 columns if no name is wider
+than nine:
+
+    account  1 -> 2         2 -> 4         4 -> 8         8 -> 16        chaos
+    ada      1.0723-1.0725  1.0854-1.0855  1.0882-1.0883  1.0888-1.0889  1.0900
+
+A bracket is rounded outward, since the pushes inside it are undecided. So ada's `1.07239-1.07246`
+begins at 1.0723, and not at the nearer 1.0724. The rounded ends are probed again, and if they don't
+have the two periods, the bracket is shown as `undecided`.
 
 This is `out/chaoslab diagram ada --step 0.002`:
 
@@ -128,6 +139,10 @@ Proved of the commands:
 - The table's chaotic push is the first from 1.04 to 1.11, by steps of 0.0005, and is missing only if
   none of those is chaotic. The default diagram has a line for it, and no earlier chaotic line from
   1.04 on. That the diagram doesn't begin below 1.04 is only tested, on the four extreme pendulums.
+- The brief table has the same students and chaotic pushes, which need no rounding. Its brackets are
+  the full table's, with each end moved outward by less than 0.0001. That the new ends have the period
+  and twice that period is checked on every call, and a bracket is left out only if they don't. That
+  none is left out is only tested.
 
 Proved of the marks, once the sheet's rows and each cell's pushes have been read:
 - Each student is marked in the roster's order, on the last row that names them. Each answer gets the
@@ -135,7 +150,8 @@ Proved of the marks, once the sheet's rows and each cell's pushes have been read
 - An answer is right only if `probe` gives each of its pushes the needed verdict on that pendulum.
 - A student's marks are the same in any class, whatever their classmates' rows hold.
 - The answer table's chaotic push is right at any tolerance. So is each of its brackets that's no
-  wider than 0.0002 and ends no later than that push. That they all are so is only tested.
+  wider than 0.0002 and ends no later than that push. A brief bracket is right too, if the full one
+  is no wider than 0.0001 and ends no later than that push. That they all are so is only tested.
 
 Only tested:
 - The simulation, the distance between samples and the measuring of separation. They're compared with
@@ -152,8 +168,9 @@ Only tested:
   classmates get different ones. There are 50 million pendulums, so two names could share one by chance.
 - Reading the command line, and that a good roster is accepted with every name in order.
 - Reading a sheet: its headings, whose each row is, what's blank, and the pushes that a cell holds.
-- That the table's answers are all marked right as they're printed. That's tried on the four extreme
-  pendulums, and on a class of 60, whose marking also has to take no longer than its table.
+- That both tables' answers are all marked right. That's tried on the four extreme pendulums, and as
+  they're printed for a class of 60, whose marking also has to take no longer than its table.
+- That the brief table fits 80 columns, on generated names and answers, and on its widest row.
 - The exit codes, and all the text, including the evidence, the diagram and the answer table. For
   `mark`, that includes the warnings, the scores, the reasons and the classmate who's named.
 
