@@ -114,51 +114,53 @@ mean. The steadiest cycles, with rates near -2.4, can be off by about 0.02 even 
 
 ## What's proved, and what's tested
 
-The proofs take the simulation's samples and each push's growth in separation as they come, and stop
-where results are turned into text. They cover the calls that finish without a panic.
+The proofs cover what the program decides from the simulation's numbers, as long as it doesn't crash.
+The simulation itself, reading the input and printing the results are only tested.
 
 Proved of a verdict:
 - It comes from one run at each step size, both set up with the pendulum and the push that were
-  asked for. By its own count, each discards at least 256 pushes, and stops short of 6,144 only if
-  it has settled.
+  asked for. Each run discards at least 256 pushes, and stops short of 6,144 only if it has settled.
+  That it counts those pushes correctly is only tested.
 - A reported period repeats within tolerance at both step sizes, and no smaller one does.
 - A run that settles has the rate of its own period's latest whole cycles, as many as fit in 256
   pushes. A motion is called repeating only if that same rate is below zero at both step sizes.
-- A motion is repeating, or chaotic, exactly when its runs meet the rule above, with those
-  tolerances and that rate. Everything else is undecided.
+- A motion is repeating, or chaotic, exactly when its runs meet the rule under "How a motion is
+  judged". Everything else is undecided.
 
 Proved of the commands:
 - A pendulum depends on nothing but the account's name.
 - `probe` and `diagram` work on the account's own pendulum, at the pushes that were asked for. A
-  sweep skips no push, and gives each the verdict that it gets alone. Its points and rates are the
-  fine run's.
+  sweep skips no push, and gives each the verdict that it gets alone. Its points and rates come from
+  the run with 128 steps.
 - The answer table is made from each student's own pendulum, in the order that the names were read.
   A roster that's accepted has a student, and no account twice.
 - A doubling's bracket has the period at its low end, twice that period at its high end, and only
   undecided pushes in between. The brackets are in order. That they're found is only tested.
 - The table's chaotic push is the first from 1.04 to 1.11, by steps of 0.0005, and is missing only if
   none of those is chaotic. The default diagram has a line for it, and no earlier chaotic line from
-  1.04 on. That the diagram doesn't begin below 1.04 is only tested, on the four extreme pendulums.
-- The brief table has the same students and chaotic pushes, which need no rounding. Its brackets are
-  the full table's, with each end moved outward by less than 0.0001. That the new ends have the period
-  and twice that period is checked on every call, and a bracket is left out only if they don't. That
-  none is left out is only tested.
+  1.04 on. That the diagram doesn't begin below 1.04 is only tested.
+- The brief table has the full table's students, chaotic pushes and brackets, with each end of a
+  bracket moved outward by less than 0.0001. The new ends are checked on every call, and the bracket
+  becomes `undecided` only if they don't have its two periods. That none does so is only tested.
 
-Proved of the marks, once the sheet's rows and each cell's pushes have been read:
-- Each student is marked in the roster's order, on the last row that names them. Each answer gets the
-  first mark that applies in the list above, on that student's own pendulum.
+Proved of the marks, once the sheet has been accepted and read:
+- Each student is marked in the roster's order, on the last row that names them.
+- An answer that can be read gets the first mark that applies, from `wrong` to `right`, on that
+  student's own pendulum. Which cells are `blank` or `unreadable` is only tested.
 - An answer is right only if `probe` gives each of its pushes the needed verdict on that pendulum.
-- A student's marks are the same in any class, whatever their classmates' rows hold.
-- The answer table's chaotic push is right at any tolerance. So is each of its brackets that's no
-  wider than 0.0002 and ends no later than that push. A brief bracket is right too, if the full one
-  is no wider than 0.0001 and ends no later than that push. That they all are so is only tested.
+- A student's marks are the same in any class, whatever their classmates answered. But one malformed
+  row, such as one with an extra cell, gets the whole sheet refused.
+- The answer table's chaotic push is marked right at any tolerance.
+- So is a bracket from the full table, if it's no wider than 0.0002 and doesn't end past that push.
+  So is its brief form, if the full one is also no wider than 0.0001. That every bracket meets these
+  conditions is only tested.
 
 Only tested:
 - The simulation, the distance between samples and the measuring of separation. They're compared with
   a linear oscillator, with the pendulum in Taylor's *Classical Mechanics*, with a plain solver on
   generated pendulums and pushes, and with a separate program's cycles and rates up to a push of 3.
-- That a run counts its pushes correctly, and that it's judged on its last samples and growth. That,
-  and the rates of a run that doesn't settle, are compared with a plain model on generated pushes.
+- That a run is judged on its last samples and stretches, and the rates of a run that doesn't settle.
+  They're compared with a plain model on generated pushes.
 - That the mean over whole cycles is a cycle's true rate. It's within 0.0005 of the rate that the
   Floquet multiplier gives in seven of ada's windows of chaos, and within 0.02 for the steadiest
   cycles that were tried.
@@ -167,9 +169,11 @@ Only tested:
 - Which spellings count as one account, that names keep the pendulums they have today, and that
   classmates get different ones. There are 50 million pendulums, so two names could share one by chance.
 - Reading the command line, and that a good roster is accepted with every name in order.
+- That `answers` and `mark` use the files and options that they were given, such as `--within`.
 - Reading a sheet: its headings, whose each row is, what's blank, and the pushes that a cell holds.
-- That both tables' answers are all marked right. That's tried on the four extreme pendulums, and as
-  they're printed for a class of 60, whose marking also has to take no longer than its table.
+- That both tables' answers are all marked right. That's tried on the four pendulums with the most
+  extreme damping and rhythm, and on the printed tables of a class of 60.
+- That marking a class takes no longer than its table.
 - That the brief table fits 80 columns, on generated names and answers, and on its widest row.
 - The exit codes, and all the text, including the evidence, the diagram and the answer table. For
   `mark`, that includes the warnings, the scores, the reasons and the classmate who's named.
@@ -177,4 +181,4 @@ Only tested:
 The ranges of a push, a step, a width and a tolerance, and what an account name may hold, are checked
 at run time, as they're read.
 
-slow/class.sh runs that class of 60 through the built program.
+slow/class.sh runs the class of 60 through the built program.
