@@ -39,3 +39,41 @@ The program follows its written rules in each of these, but a user could be hurt
 6. **Should `--csv` clean up names?** The name `=1+1` is written as it is, for a spreadsheet to run as a
    formula. And if two rosters with byte order marks are joined, the second mark stays in its name, so a
    gradebook may not match that student.
+
+## 2027-01-07: a second review, where the first didn't look
+
+No bug was found.
+
+### What was tried
+- A search for an unlucky student, with a separate model of both tables for 4,000 new names. Every
+  doubling and chaotic push was found, no full bracket was wider than 0.00009, and no brief one was lost
+  or wider than 0.0002. The five names with the latest chaos were then run through the program, which
+  led to question 1.
+- The same model around each doubling of ten pendulums, by steps of 0.000001. Period 16 always lasted
+  at least 0.00012, which leaves room for the brief table's rounding.
+- `mark` against a separate marker, on 80 generated sheets that it should accept. They had shuffled
+  columns, quotes, line breaks in cells, blank and repeated rows, strangers, classmates' answers, and
+  pushes on each side of `far` and `wide`. All 960 marks agreed, as did the scores and the row numbers.
+- The rates of six students at 1,501 pushes from 0 to 3. No cycle's rate was more than 0.013 below the
+  least that the damping allows, which is within README.md's 0.02. No rate had the wrong sign.
+- The released program against the built one, which gave the same table and diagram. Also diagrams at
+  the narrowest width, of a pendulum at rest and of one that goes over the top.
+- Repeated, shortened and swapped arguments, and names such as `help`, `-` and `007`. Rosters in UTF-16
+  or with CR alone, a folder for a roster, a closed standard input, and files that arrive slowly.
+- 50,000 warnings through a slow pipe, of which none was lost. Also a full or closed standard error,
+  and terminal escapes in a stranger's name.
+
+### For the owner to decide
+The program follows its written rules in both of these, but a user could be hurt.
+
+1. **Should the table's `chaos` be found by finer steps?** `rw2318` is chaotic at 1.09194, but the table
+   says 1.0940, since the four steps of 0.0005 in between all happen to be undecided. The full table's
+   legend warns of this, but the brief table has none. It also moves the limit for `far`. The answer
+   1.095 is `right` for `rw2318`, though it's 0.003 past the start of chaos, while 1.0881 is `far` for
+   `emmy175`, and only 0.0013 past it. In the model, about one student in ten has the table's push
+   0.001 or more past their last doubling, though chaos begins about 0.0002 past it.
+2. **Should a mark of text direction be ignored in a name, as other invisible characters are?** Text
+   that's pasted from a Hebrew or Arabic page often has one. If a sheet has `ada,1.08`, and then `ada`
+   with U+200E after it and the answer 1.09, the second row is left out with a warning, and she's marked
+   `wrong` on the first. In a roster, that name gets the whole roster refused for "a tab or another
+   control character", which the teacher can't see.
