@@ -469,6 +469,47 @@ test "mark prints CSV for a gradebook" with scenarios {
   })
 }
 
+test "a roster's quoted name gets its own answers" with scenarios {
+  set_time_limit(120s)
+  stdout = """
+    account        1 -> 2         2 -> 4         4 -> 8         8 -> 16        chaos
+    Lovelace, Ada  1.0660-1.0662  1.0791-1.0792  1.0819-1.0820  1.0825-1.0826  1.0830
+
+    """
+
+  with_tool(() => {
+    write_file("roster.csv", "\u{feff}\"Lovelace, Ada\"\r\n\"\"\r\n")
+    expect run_command("answers roster.csv --brief") == CommandResult { stdout }
+  })
+}
+
+test "a roster's quoted names are matched with the sheet's rows" with scenarios {
+  set_time_limit(120s)
+  names: List<Text> = [`"Lovelace, Ada"`, ` "grace" `, `"Ada ""Countess"" King"`, `"Doc" Brown`]
+  rows: List<Text> = [
+    "account,1 -> 2",
+    `"Lovelace, Ada",1.066-1.0665`,
+    "grace,1.078-1.079",
+    `"ada ""countess"" king",1.04-1.041`,
+    `"""Doc"" Brown",?`,
+  ]
+
+  marked: List<Text> = [
+    "account,1 -> 2,score",
+    `"Lovelace, Ada",right,1`,
+    "grace,right,1",
+    `"Ada ""Countess"" King",wrong,0`,
+    `"""Doc"" Brown",unreadable,0`,
+  ]
+
+  with_tool(() => {
+    write_file("roster.txt", "{names.join("\n")}\n")
+    write_file("sheet.csv", "{rows.join("\n")}\n")
+    expect run_command("mark roster.txt sheet.csv --csv")
+      == CommandResult { stdout: "{marked.join("\n")}\n" }
+  })
+}
+
 test "a sheet that can't be used is refused, with no marks and no warnings" with scenarios {
   cases: List<(List<u8>, Text)> = [
     (concat(["name,chaos\nada,1.09\n"]), "the sheet's first row has no account heading"),

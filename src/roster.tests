@@ -12,6 +12,7 @@ expect parse("\u{feff}ada\r\n\u{feff}ada\r\n") fails :repeated(2, 1)
 expect parse("\u{feff}ada\r\n\u{feff}\r\n") == ["ada"]
 
 expect parse("ada\n\ngrace\nADA\n") fails :repeated(4, 1)
+expect parse("ada\n\"Ada\"\n") fails :repeated(2, 1)
 expect parse("ada\ngrace\t12\n") fails :not_a_name(2)
 expect parse("") fails :empty
 expect parse(" \n\n") fails :empty
