@@ -1,3 +1,5 @@
+import csv
+
 expect parse("grace\nAda Lovelace") == ["grace", "Ada Lovelace"]
 
 // These two share a pendulum, and so their answers, but they're different accounts.
@@ -27,6 +29,7 @@ table Line     | written: Str        | listed: Str         | student: Str {
   zoe_plain    | "\u{a0}zoe"         | "zoe"               | "zoe"
   grace        | "Grace Hopper"      | "Grace Hopper"      | "grace"
   grace_pasted | "Grace\u{a0}Hopper" | "Grace\u{a0}Hopper" | "grace"
+  king         | "King, \"Ada\""     | "King, \"Ada\""     | "king"
   empty        | ""                  | ""                  | ""
   spaces       | " \u{a0}"           | ""                  | ""
   invisible    | "\u{feff} \u{200b}" | ""                  | ""
@@ -49,3 +52,55 @@ test "a roster gives every name in order, or else its first repeat" (lines: List
     expect parse(text).join("\n") == names.join("\n")
   }
 }
+
+// Returns the names that are read, or the reason for refusing them.
+fn outcome(text: Str) -> Text {
+  parse(text).join("\n") catch problem { "refused: {problem}" }
+}
+
+table Padding | text: Str {
+  nothing     | ""
+  spaces      | " \u{a0}\t"
+  invisible   | "\u{feff} \u{200b}"
+}
+
+test "putting any of a roster's names in quotes changes nothing" (
+  lines: List<(Line, (Padding, Padding)?)>,
+) {
+  saved = lines.map(((line, around)) => {
+    (before, after) = around else return Text(line.written)
+    "{before.text}\"{line.written.replace("\"", "\"\"")}\"{after.text}"
+  })
+
+  expect outcome(saved.join("\r\n")) == outcome(lines.map(((line, _)) => line.written).join("\n"))
+}
+
+// Returns every text of up to `size` pieces.
+fn texts_from(pieces: [Str], size: Int) -> List<Text> {
+  if size == 0 { return [""] }
+  var texts: List<Text> = [""]
+  for rest in texts_from(pieces, size - 1) {
+    for piece in pieces { texts.push("{piece}{rest}") }
+  }
+
+  texts
+}
+
+test "a line is what a CSV reader finds in it if that's one quoted cell, and otherwise itself" {
+  for line in texts_from(["\"", "a", ",", " "], 7) {
+    var name: Text = line.trim()
+    if name.starts_with("\"") {
+      var reader = csv.reader_with_blank_lines(line.trim(), ',')
+      if (reader.next() catch _ { false }) and reader.row is [cell] { name = cell.trim() }
+    }
+
+    if name.is_empty() {
+      expect parse(line) fails :empty
+    } else {
+      expect parse(line).join("\n") == name
+    }
+  }
+}
+
+// What's around the quotes is no way to slip in a character that's refused.
+expect parse(each("\u{202e}\"ada\"", "\"ada\"\u{202e}", "\"a\u{202e}da\"")) fails :not_a_name(1)
