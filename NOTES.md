@@ -21,6 +21,7 @@
     tolerance.
 12. Marking a class takes no longer than its answer table.
 13. If no name is wider than nine columns, no line of the brief table is wider than 80.
+14. Saving a roster from a spreadsheet, with its names in quotes, changes nobody's answers or marks.
 
 ## Other rules
 - Case, outer spaces, invisible characters and the way an accent is typed don't change an account.
@@ -47,8 +48,11 @@
 - The brief table rounds a bracket's low end down and its high end up. If the rounded ends don't have
   the two periods, that bracket alone is shown as undecided.
 - A long name widens the first column of either table, and is never cut short.
-- Lines of a roster that look blank are skipped. A roster that's empty, or names an account twice, is
-  refused.
+- Lines of a roster that look blank are skipped, and so are quoted cells that do. A roster that's
+  empty, or names an account twice, is refused.
+- Spaces and invisible characters around a roster's quoted cell are dropped, and so are the name's
+  outer spaces inside it. But an invisible character that's refused in a name is refused there too.
+  Only one pair of quotes comes off, so `"""ada"""` names the account `"ada"`, with its quotes.
 - A sheet's headings are its very first row, so one that begins with a blank row is refused. Invisible
   characters in a heading are ignored, like its spaces.
 - A cell or a row is blank if it has only spaces and invisible characters.

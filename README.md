@@ -17,8 +17,13 @@ Build it with `stet release -o out/chaoslab`. Then:
     out/chaoslab answers roster.txt --brief           # just its answers, to fit a page
     out/chaoslab mark roster.txt sheet.csv            # the class's marks
 
-`answers` also takes a file with one account name on each line. It gives four period doublings for
-each student, and their first chaotic push. It takes about two seconds a student on four cores.
+`answers` gives four period doublings for each student, and their first chaotic push. It takes about
+two seconds a student on four cores.
+
+A roster has one column and no heading: just an account name on each line. A line that's one whole
+quoted cell, as a spreadsheet saves `"Lovelace, Ada"`, names what's inside the quotes, where `""`
+stands for one quote. Any other line, such as `"Doc" Brown` or `ada,1`, is one name as it stands, and
+so is a name on the command line.
 
 `--brief` prints only those answers, to four decimal places. It fits 80 columns if no name is wider
 than nine:
@@ -168,7 +173,8 @@ Only tested:
 - That the doublings are found, that their brackets hold the true values, and their ratio.
 - Which spellings count as one account, that names keep the pendulums they have today, and that
   classmates get different ones. There are 50 million pendulums, so two names could share one by chance.
-- Reading the command line, and that a good roster is accepted with every name in order.
+- Reading the command line, that a good roster is accepted with every name in order, and that putting
+  its names in quotes changes nothing.
 - That `answers` and `mark` use the files and options that they were given, such as `--within`.
 - Reading a sheet: its headings, whose each row is, what's blank, and the pushes that a cell holds.
 - That both tables' answers are all marked right. That's tried on the four pendulums with the most

@@ -27,7 +27,7 @@ pub fn parse(text: Str) -> List<Account> {
     invariant every _, first_line in first_lines { first_line <= index }
 
     line = index + 1
-    name = unicode.trim(written)
+    name = name_on(written)
     if pendulum.looks_blank(name) { continue }
     account = Account.of(name) else fail Problem.not_a_name(line)
     first_line = first_lines.get_or_insert(pendulum.account_key(account), line)
@@ -37,6 +37,22 @@ pub fn parse(text: Str) -> List<Account> {
 
   if accounts.is_empty() { fail Problem.empty }
   accounts
+}
+
+fn name_on(line: Str) -> Text { unicode.trim(quoted_cell(line) else line) }
+
+// Returns what's inside the quotes, or none unless the line is one whole quoted cell.
+fn quoted_cell(line: Str) -> Text? {
+  (before, some(rest)) = line.cut('"') else return none
+  (inside, some(after)) = rest.cut_last('"') else return none
+  if not is_padding(before) or not is_padding(after) { return none }
+  if inside.replace(`""`, "").has('"') { return none }
+  inside.replace(`""`, `"`)
+}
+
+// An invisible character that's refused in a name is refused around its quotes too.
+fn is_padding(text: Str) -> Bool {
+  pendulum.looks_blank(text) and text.chars.all(c => c.is_space() or not c.is_unsafe_to_print())
 }
 
 spec fn has_no_repeats(accounts: [Account]) -> Bool {
