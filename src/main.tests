@@ -510,6 +510,26 @@ test "a roster's quoted names are matched with the sheet's rows" with scenarios 
   })
 }
 
+test "a heading may have any arrow, and one that's ignored gets a warning" with scenarios {
+  set_time_limit(120s)
+  stdout = """
+    account  1 -> 2  2 -> 4  4 -> 8  score
+    ada      right   right   right   3
+
+    """
+
+  stderr = "chaoslab: column 5 is ignored, since its heading caos isn't a question\n"
+  with_tool(() => {
+    write_file("roster.txt", "ada\n")
+    write_file(
+      "sheet.csv",
+      "account,1 → 2,2 –> 4,4—>8,caos\nada,1.072-1.073,1.085-1.086,1.088-1.0885,1.09\n",
+    )
+
+    expect run_command("mark roster.txt sheet.csv") == CommandResult { stdout, stderr }
+  })
+}
+
 test "a sheet that can't be used is refused, with no marks and no warnings" with scenarios {
   cases: List<(List<u8>, Text)> = [
     (concat(["name,chaos\nada,1.09\n"]), "the sheet's first row has no account heading"),

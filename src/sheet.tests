@@ -30,6 +30,8 @@ expect parse(each("", "name,chaos\n", "\naccount,chaos\n", "account;chaos\n")) f
 expect parse("account,1 -> 3\nada,1\n") fails :no_question
 expect parse("account,chaos,Account\n") fails :repeated("account")
 expect parse("2->4,account,2 -> 4\n") fails :repeated("2 -> 4")
+expect parse("account,1 → 2,1 -> 2\n") fails :repeated("1 -> 2")
+expect parse("account,1 → 2,chaos\n").questions == [:one_to_two, :chaos]
 
 expect parse("account,chaos\n\nada\n") fails :uneven(3, 1, 2)
 expect parse("account,chaos\nada,1,096\n") fails :uneven(2, 3, 2)
