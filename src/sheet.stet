@@ -26,8 +26,14 @@ Problem is Shown {
   }
 }
 
-// The questions that were set, in their usual order, and the rows that aren't blank.
-pub data Sheet { questions: List<Question>, rows: List<Row> }
+pub data Sheet {
+  questions: List<Question>,  // Those that were set, in their usual order.
+  rows: List<Row>,            // Those that aren't blank.
+  ignored: List<Column>,      // The columns that aren't read, unless their headings are blank.
+}
+
+// Columns are numbered from 1, and the heading is as it's written.
+pub data Column { number: Int, heading: Text }
 
 pub data Row {
   number: Int,           // As a spreadsheet shows it.
@@ -49,7 +55,7 @@ pub fn parse(text: Str) -> Sheet {
     rows.push(columns.pick(reader.row_number, reader.row))
   }
 
-  Sheet { questions: columns.questions.map(((question, _)) => question), rows }
+  Sheet { questions: columns.questions.map(((question, _)) => question), rows, ignored: [] }
 }
 
 fn read_row(edit reader: csv.Reader) -> Bool {

@@ -24,7 +24,7 @@ test "a student's last row counts, even where it's blank" {
   expect cells_of(sheet, "alan") == ["", ""]
 }
 
-expect parse("account,chaos") == Sheet { questions: [:chaos], rows: [] }
+expect parse("account,chaos") == Sheet { questions: [:chaos], rows: [], ignored: [] }
 
 expect parse(each("", "name,chaos\n", "\naccount,chaos\n", "account;chaos\n")) fails :no_account
 expect parse("account,1 -> 3\nada,1\n") fails :no_question
@@ -40,6 +40,68 @@ expect parse("account,chaos\nada,1.09,\n") fails :uneven(2, 3, 2)
 test "a sheet that isn't CSV is refused" {
   row = each("ada,\"1.09", "ada,1.09\"", "ada,\"1\".09", "ada,1.09\rgrace,1.09")
   expect parse("account,chaos\n{row}\n") fails :not_csv(_)
+}
+
+test "a doubling's heading may have any of the arrows, however it's spaced" {
+  question = each(Question.all)
+  period = question.doubling_from else return
+  for arrow in ["->", "→", "–>", "—>", "— >", "→\u{fe0e}"] {
+    for gap in ["", " ", "\u{a0}\u{200b}"] {
+      heading = "{period}{gap}{arrow}{gap}{2 * period}"
+      expect parse("account,{heading}") == Sheet { questions: [question], rows: [], ignored: [] }
+      expect parse("{question.heading},account,{heading}") fails :repeated(question.heading)
+    }
+  }
+}
+
+// A heading that a sheet may have, and the question that it sets.
+table Heading | written: Str      | sets: Question? {
+  hyphen      | "1 -> 2"          | :one_to_two
+  arrow       | "2 → 4"           | :two_to_four
+  en_dash     | "4–>8"            | :four_to_eight
+  em_dash     | " 8 —> 16"        | :eight_to_sixteen
+  time        | "Time"            | none
+  misspelled  | "caos"            | none
+  other_arrow | "1 ⇒ 2"           | none
+  no_head     | "1 – 2"           | none
+  not_asked   | "16 → 32"         | none
+  empty       | ""                | none
+  invisible   | " \u{a0}\u{200b}" | none
+}
+
+test "each column is read, is listed as ignored, or has a blank heading" (
+  headings: List<Heading>,
+  account_last: Bool,
+) {
+  others = ["chaos"] + headings.map(heading => Text(heading.written))
+  written = if account_last { others + ["account"] } else { ["account"] + others }
+
+  // Each of ada's cells repeats its heading, to show which column it came from.
+  first_row = written.join(",")
+  text = "{first_row}\n{first_row.replace("account", "ada")}"
+  set = headings.filter_map(heading => heading.sets)
+  if Set.of(set).size < set.size {
+    expect parse(text) fails :repeated(_)
+    return
+  }
+
+  sheet = parse(text)
+  replies = sheet.replies_of("ada")
+  expect replies.size == set.size + 1
+
+  var ignored = List<Column>()
+  for i, heading in headings {
+    if heading.sets is some(question) {
+      expect replies.has(Reply { question, cell: heading.written })
+    } else if heading is not :empty | :invisible {
+      ignored.push(Column {
+        number: i + if account_last { 2 } else { 3 },
+        heading: heading.written,
+      })
+    }
+  }
+
+  expect sheet.ignored == ignored
 }
 
 // A row that a sheet may have, and whose it is. Its chaos cell is put in place of the #.
