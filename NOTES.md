@@ -59,8 +59,10 @@
 - A sheet is refused if it has a stray quote, a line that ends in CR alone, a row that isn't blank
   with more or fewer cells than the headings, no `account`, no question, or one of those twice.
 - A student's last row replaces all of their earlier ones, even where its cells are blank.
-- A row that names nobody on the roster gets a warning, and doesn't change the exit code. Rows are
-  numbered as a spreadsheet shows them, so a line break inside a cell doesn't count.
+- Each ignored column's warning gives its number, from 1, and its heading as it's written, on one line.
+  These come before the warnings about rows. A sheet that's refused gets no warnings, and none changes
+  the exit code.
+- Rows are numbered as a spreadsheet shows them, so a line break inside a cell doesn't count.
 - An answer's push is read as `probe` reads it, so `+1.09` and `1.090000` are both 1.09. One with an
   exponent, a sixth decimal place that isn't 0, or a value above 3 is `unreadable`.
 - If a student's table has no chaotic push, a push is `far` when it's more than the tolerance above

@@ -61,8 +61,9 @@ This is `out/chaoslab diagram ada --step 0.002`:
 `mark ROSTER SHEET` takes the same roster as `answers`, and a spreadsheet saved as UTF-8 CSV. One of
 the two may be `-`. The sheet's first row has the heading `account`, and whichever questions were
 set, out of `1 -> 2`, `2 -> 4`, `4 -> 8`, `8 -> 16` and `chaos`. Their order, case and spaces don't
-matter, and other columns are ignored. Only a student's last row counts, and a row that names nobody
-on the roster is left out with a warning.
+matter, and `→`, `–>` and `—>` count as `->`. Any other column is ignored, with a warning unless its
+heading is blank. Only a student's last row counts, and a row that names nobody on the roster is left
+out with a warning.
 
 A doubling's answer is a bracket: two different pushes, the weaker first, joined by a hyphen or an en
 dash. `1 -> 2` needs period 1 at the first and period 2 at the second, and so on. `chaos` needs one
@@ -176,7 +177,8 @@ Only tested:
 - Reading the command line, that a good roster is accepted with every name in order, and that putting
   its names in quotes changes nothing.
 - That `answers` and `mark` use the files and options that they were given, such as `--within`.
-- Reading a sheet: its headings, whose each row is, what's blank, and the pushes that a cell holds.
+- Reading a sheet: its headings, which columns are ignored, whose each row is, what's blank, and the
+  pushes that a cell holds.
 - That both tables' answers are all marked right. That's tried on the four pendulums with the most
   extreme damping and rhythm, and on the printed tables of a class of 60.
 - That marking a class takes no longer than its table.

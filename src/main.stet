@@ -2,6 +2,7 @@
 import cli
 import error
 import io
+import system
 import ./answers
 import ./diagram
 import ./gradebook
@@ -92,6 +93,11 @@ fn mark_class(roster_file: cli.FileOrDash, sheet_file: cli.FileOrDash, marking: 
 
   accounts = read_roster(roster_file)
   handed_in = read_sheet(sheet_file)
+  for column in handed_in.ignored {
+    heading = system.unquoted_line(column.heading)
+    Log.line("chaoslab: column {column.number} is ignored, since it isn't a question: {heading}")
+  }
+
   for row in handed_in.strays(accounts) {
     Log.line("chaoslab: row {row.number} is left out, since {row.name} isn't on the roster")
   }

@@ -400,7 +400,12 @@ test "mark reads a spreadsheet's CSV, and warns of a row that names nobody" with
 
     """
 
-  stderr = "chaoslab: row 5 is left out, since adda isn't on the roster\n"
+  stderr = """
+    chaoslab: column 1 is ignored, since it isn't a question: Time
+    chaoslab: row 5 is left out, since adda isn't on the roster
+
+    """
+
   with_tool(() => {
     write_file("roster.txt", "Ada\ngrace\n")
     expect run_command("mark roster.txt -", input: "{rows.join("\r\n")}\r\n")
@@ -518,7 +523,7 @@ test "a heading may have any arrow, and one that's ignored gets a warning" with 
 
     """
 
-  stderr = "chaoslab: column 5 is ignored, since its heading caos isn't a question\n"
+  stderr = "chaoslab: column 5 is ignored, since it isn't a question: caos\n"
   with_tool(() => {
     write_file("roster.txt", "ada\n")
     write_file(
@@ -542,6 +547,11 @@ test "a sheet that can't be used is refused, with no marks and no warnings" with
     (
       concat(["account,chaos\nnobody,1.09\nada,\"1.09\n"]),
       "line 3 of the sheet isn't CSV: a quote isn't closed",
+    ),
+    (concat(["account,notes,1 → 2,1 -> 2\n"]), `the sheet has the heading "1 -> 2" twice`),
+    (
+      concat(["account,chaos,notes\nada,1.09\n"]),
+      "row 2 of the sheet should have 3 cells, like the headings, but has 2",
     ),
     (concat(["account,chaos\nada,1.09", [0x96]]), "the sheet isn't UTF-8 text"),
   ]

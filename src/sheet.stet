@@ -55,7 +55,8 @@ pub fn parse(text: Str) -> Sheet {
     rows.push(columns.pick(reader.row_number, reader.row))
   }
 
-  Sheet { questions: columns.questions.map(((question, _)) => question), rows, ignored: [] }
+  questions = columns.questions.map(((question, _)) => question)
+  Sheet { questions, rows, ignored: columns.ignored }
 }
 
 fn read_row(edit reader: csv.Reader) -> Bool {
@@ -63,7 +64,7 @@ fn read_row(edit reader: csv.Reader) -> Bool {
 }
 
 // Where the headings put the account and each question that was set.
-type Columns { count: Int, account: Int, questions: List<(Question, Int)> }
+type Columns { count: Int, account: Int, questions: List<(Question, Int)>, ignored: List<Column> }
 
 fn find_columns(headings: [Text]) -> Columns {
   account = find_column(headings, "account") else fail Problem.no_account
@@ -75,7 +76,16 @@ fn find_columns(headings: [Text]) -> Columns {
   }
 
   if questions.is_empty() { fail Problem.no_question }
-  Columns { count: headings.size, account, questions }
+
+  var ignored = List<Column>()
+  for at, heading in headings {
+    is_read = at == account or questions.any(((_, column)) => column == at)
+    if not is_read and not pendulum.looks_blank(heading) {
+      ignored.push(Column { number: at + 1, heading })
+    }
+  }
+
+  Columns { count: headings.size, account, questions, ignored }
 }
 
 fn find_column(headings: [Text], wanted: Str) -> Int? {
@@ -85,7 +95,11 @@ fn find_column(headings: [Text], wanted: Str) -> Int? {
   keys.find(wanted_key)
 }
 
-fn heading_key(heading: Str) -> Text { pendulum.as_seen(heading).replace(" ", "").lower_ascii() }
+fn heading_key(heading: Str) -> Text {
+  var key = pendulum.as_seen(heading).replace(" ", "").lower_ascii()
+  for arrow in ["→", "–>", "—>"] { key = key.replace(arrow, "->") }
+  key
+}
 
 fn Columns.pick(self, number: Int, cells: [Text]) -> Row {
   if cells.size != @count { fail Problem.uneven(number, cells.size, @count) }
