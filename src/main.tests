@@ -535,6 +535,32 @@ test "a heading may have any arrow, and one that's ignored gets a warning" with 
   })
 }
 
+test "a pasted name with a direction mark keeps its row, and is shown without the mark"
+    with scenarios {
+  set_time_limit(120s)
+  with_tool(() => {
+    for name in ["Ada", "Ada\u{200f}"] {
+      write_file("roster.txt", "{name}\n")
+      write_file("sheet.csv", "account,chaos\nada,1.08\nada\u{200e},1.09\n")
+      expect run_command("mark roster.txt sheet.csv")
+        == CommandResult { stdout: "account  chaos  score\nAda      right  1\n" }
+    }
+  })
+}
+
+test "a roster's refusal names the pasted character" with scenarios {
+  with_tool(() => {
+    expect run_command("answers -", input: "ada\ngra\u{202e}ce\n")
+      == refusal("line 2 of the roster has the control character U+202E")
+  })
+}
+
+test "a pasted name that looks blank is refused as blank" with scenarios {
+  with_tool(() => {
+    expect run_command("pendulum \u{200b}") == refusal("ACCOUNT: is blank (see --help)")
+  })
+}
+
 test "a sheet that can't be used is refused, with no marks and no warnings" with scenarios {
   cases: List<(List<u8>, Text)> = [
     (concat(["name,chaos\nada,1.09\n"]), "the sheet's first row has no account heading"),
