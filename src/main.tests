@@ -1,5 +1,7 @@
 // These tests run the real main on a simulated machine.
+import shlex
 import server/scenarios { CommandResult, run_command, start_command, write_file }
+import ./helpers
 
 fn with_tool(scene: fn()) { scenarios.run(main, autostart: false, scene) }
 
@@ -558,6 +560,63 @@ test "a roster's refusal names the pasted character" with scenarios {
 test "a pasted name that looks blank is refused as blank" with scenarios {
   with_tool(() => {
     expect run_command("pendulum \u{200b}") == refusal("ACCOUNT: is blank (see --help)")
+  })
+}
+
+const commands_with_a_name: [Str] = ["pendulum #", "probe # 1", "diagram # --from 1 --to 1"]
+
+fn run_named(command: Str, name: Str) -> CommandResult {
+  run_command(command.replace("#", shlex.join([name])))
+}
+
+test "a direction mark on the command line changes nothing that's printed" with scenarios {
+  command = each(commands_with_a_name)
+  with_tool(() => {
+    plain = run_named(command, "ada")
+    expect plain.stdout.starts_with(ada_heading)
+    for mark in helpers.direction_marks {
+      expect run_named(command, "{mark}a{mark}da{mark}") == plain
+    }
+  })
+}
+
+test "a name on the command line that has nothing to see is called blank" with scenarios {
+  command = each(commands_with_a_name)
+  with_tool(() => {
+    for name in ["", " ", "\t", "\u{a0}\u{feff}", "\u{200e}", "\u{202e}"] {
+      expect run_named(command, name) == refusal("ACCOUNT: is blank (see --help)")
+    }
+  })
+}
+
+test "wherever a name is refused, the message gives its first barred character" with scenarios {
+  set_time_limit(120s)
+  barred = (
+    helpers.chars_with("Cc") + helpers.chars_with("White_Space") + helpers.invisible_chars()
+  ).filter(c => helpers.is_barred(c))
+
+  with_tool(() => {
+    var rows = "account,chaos\n", endings = List<Text>()
+    for c in barred + ['\u{10fe80}'] {
+      name: Text = "\u{200e}a{c}d\u{7}a"
+      reason = "has the control character U+{Int(c).hex(4).upper_ascii()}"
+      rows.add("\"{name}\",1\n")
+      endings.push("isn't on the roster: it {reason}")
+
+      // An argument can't hold U+0000, and a line feed ends a roster's line.
+      if c != '\u{0}' {
+        expect run_named("pendulum #", name) == refusal("ACCOUNT: {reason} (see --help)")
+      }
+
+      if c != '\n' {
+        expect run_command("answers -", input: name) == refusal("line 1 of the roster {reason}")
+      }
+    }
+
+    write_file("sheet.csv", rows)
+    run = run_command("mark - sheet.csv", input: "ada")
+    expect run.exit_code == 0 and run.stderr.lines().size == endings.size
+    for i, warning in run.stderr.lines() { expect warning.ends_with(endings[i]) }
   })
 }
 

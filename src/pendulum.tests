@@ -1,3 +1,5 @@
+import ./helpers { chars_with }
+
 // These values were worked out with another SHA-256. If they change, so does everyone's homework.
 expect for_account("ada") == Pendulum { damping: 0.503833, rhythm: 0.666382 }
 expect for_account("grace") == Pendulum { damping: 0.504420, rhythm: 0.668698 }
@@ -25,17 +27,6 @@ test "curly apostrophes, Turkish case and look-alike letters keep their own pend
   expect for_account("İpek") != for_account("ipek")
   expect for_account("Işık") != for_account("IŞIK")
   expect for_account("\u{430}da") != for_account("ada")  // This begins with a Cyrillic letter.
-}
-
-// Returns every character that has a Unicode property.
-fn chars_with(property: Str) -> List<Char> {
-  ranges = unicode.property_ranges(property) else panic("Unicode has this property")
-  var chars = List<Char>()
-  for range in ranges.chunks(2) {
-    for code in range[0]..=range[1] { chars.push(Char(u32(code))) }
-  }
-
-  chars
 }
 
 // Only a name with a control character may be refused. Any other has to be the account `plain`.

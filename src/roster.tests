@@ -1,4 +1,5 @@
 import csv
+import ./helpers
 
 expect parse("grace\nAda Lovelace") == ["grace", "Ada Lovelace"]
 
@@ -104,3 +105,18 @@ test "a line is what a CSV reader finds in it if that's one quoted cell, and oth
 
 // What's around the quotes is no way to slip in a character that's refused.
 expect parse(each("\u{202e}\"ada\"", "\"ada\"\u{202e}", "\"a\u{202e}da\"")) fails :not_a_name(1)
+
+test "no invisible character costs a student their line, and direction marks aren't shown" {
+  (before, after) = each(("", "Ada"), ("A", "da"), ("Ada", ""))
+  for c in helpers.invisible_chars().filter(c => not helpers.is_barred(c)) {
+    name: Text = "{before}{c}{after}"
+    shown: Text = if helpers.direction_marks.has(c) { "Ada" } else { name }
+    for line in [name, "\"{name}\"", "{c}\"{name}\" {c}"] {
+      expect outcome("grace\n{line}") == "grace\n{shown}"
+      expect parse("ada\n{line}") fails :repeated(2, 1)
+    }
+  }
+}
+
+// A direction mark doesn't shield the outer spaces that are inside it.
+expect outcome(each("\u{200e} Ada \u{200f}", "\"Ada\t\u{61c}\"")) == "Ada"

@@ -1,3 +1,5 @@
+import ./helpers
+
 fn cells_of(sheet: Sheet, account: Account) -> List<Text> {
   replies = sheet.replies_of(account)
   expect replies.map(reply => reply.question) == sheet.questions
@@ -140,6 +142,15 @@ test "each row goes to its student, is a stray, or is skipped" (lines: List<Line
   }
 
   expect sheet.strays(class).map(row => row.number) == strays
+}
+
+test "no invisible character costs a student their row, unless it's barred from names" {
+  (before, after) = each(("", "Ada"), ("A", "da"), ("Ada ", ""))
+  for c in helpers.invisible_chars() {
+    sheet = parse("account,chaos\nada,first\n{before}{c}{after},last\n")
+    expect cells_of(sheet, "ada") == [if helpers.is_barred(c) { "first" } else { "last" }]
+    if helpers.direction_marks.has(c) { expect sheet.rows[1].name == "Ada" }
+  }
 }
 
 test "any text below the headings is read or refused, without a panic" (text: Text) {
