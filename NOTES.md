@@ -22,11 +22,17 @@
 12. Marking a class takes no longer than its answer table.
 13. If no name is wider than nine columns, no line of the brief table is wider than 80.
 14. Saving a roster from a spreadsheet, with its names in quotes, changes nobody's answers or marks.
+15. An account name that has been accepted keeps its pendulum in later versions.
 
 ## Other rules
 - Case, outer spaces, invisible characters and the way an accent is typed don't change an account.
-  Any run of spaces inside a name counts as one plain space. A name that looks blank, or has a control
-  character or a mark that changes the direction of text, is refused.
+  Any run of spaces inside a name counts as one plain space. The direction marks U+200E, U+200F and
+  U+061C are ignored like other invisible characters, but they alone are left out when a name is shown.
+- A name is refused if it has a control character, a line or paragraph separator, or any other
+  character that changes the direction of text. The message gives the first, as in `U+202E`, and so
+  does the warning for a sheet's row with such a name.
+- A name on the command line that looks blank is refused as blank, whatever it's made of. One that
+  isn't UTF-8 is refused as that.
 - No other spellings are joined, so that nobody's pendulum changes again. `O'Brien` and `O’Brien` are
   two accounts, and so are names with look-alike letters from other alphabets. Case follows Unicode's
   default rules, so the Turkish `İpek` and `ipek` are two, as are `Işık` and `IŞIK`.
@@ -68,7 +74,8 @@
 - If a student's table has no chaotic push, a push is `far` when it's more than the tolerance above
   1.11.
 - "right for grace" compares pushes by value, not by spelling. It's never added to a `chaos` answer.
-- `--csv` writes each name as the roster has it, even one that a spreadsheet would take for a formula.
-  A name is quoted only if it has a comma or a quote, or begins with a byte order mark.
+- `--csv` writes each name as the roster has it, less a quoted cell's quotes and any direction marks,
+  even one that a spreadsheet would take for a formula. A name is quoted only if it has a comma or a
+  quote, or begins with a byte order mark.
 - The exit code is 2 for a bad command line, roster or sheet, and 3 if the output couldn't be written.
   A reader that goes away, as with `| head`, ends the command quietly with 141.

@@ -17,9 +17,9 @@ import ./swing { Push }
 
 // Explores the road to chaos of a driven pendulum. Each account name has its own pendulum.
 type Command =
-  | pendulum(account: Account)           // print a student's pendulum
-  | diagram(account: Account, Sweep)     // sweep the push, and draw the branching diagram
-  | probe(account: Account, push: Push)  // classify the motion at one push, with the evidence
+  | pendulum(account: Text)           // print a student's pendulum
+  | diagram(account: Text, Sweep)     // sweep the push, and draw the branching diagram
+  | probe(account: Text, push: Push)  // classify the motion at one push, with the evidence
   // print the answer table for a file of account names
   | answers(roster: cli.FileOrDash, Layout)
   // mark the answers in a class's CSV sheet
@@ -70,6 +70,18 @@ fn Sweep.range(self, variant: pendulum.Pendulum) -> Range {
   Range { ..road, step: @step else road.step }
 }
 
+fn read_account(name: Str) -> Account {
+  claim if succeeds { pendulum.account_named(name) == result }
+
+  pendulum.account_named(name) else fail cli.invalid("chaoslab", "ACCOUNT: {why_refused(name)}")
+}
+
+// An argument's stray bytes arrive as made-up characters, which a message shouldn't name.
+fn why_refused(argument: Str) -> LogLine {
+  name = system.raw_name_bytes(argument).into_text() else return "isn't UTF-8 text"
+  "{pendulum.refusal(name) else panic("a name that isn't an account has a reason")}"
+}
+
 fn read_roster(file: cli.FileOrDash) -> List<Account> {
   text = read_text(file) else fail roster.Problem.not_utf8
   roster.parse(text)
@@ -99,7 +111,13 @@ fn mark_class(roster_file: cli.FileOrDash, sheet_file: cli.FileOrDash, marking: 
   }
 
   for row in handed_in.strays(accounts) {
-    Log.line("chaoslab: row {row.number} is left out, since {row.name} isn't on the roster")
+    hint: LogLine = if pendulum.refusal(row.name) is some(refusal) and refusal is :control(_) {
+      ", and {refusal}"
+    } else {
+      ""
+    }
+
+    Log.line("chaoslab: row {row.number} is left out, since {row.name} isn't on the roster{hint}")
   }
 
   papers = marks.for_class(accounts, handed_in, marking.within)
@@ -110,12 +128,14 @@ fn mark_class(roster_file: cli.FileOrDash, sheet_file: cli.FileOrDash, marking: 
 fn run(command: Command) -> Text {
   // What's shown is of the account's own pendulum, at the pushes that were asked for.
   claim before report.evidence(shown) {
-    command is :probe(account, push)
+    command is :probe(name, push)
+      and pendulum.account_named(name) is some(account)
       and identical(shown, motions.observe(pendulum.for_account(account), push))
   }
 
   claim before diagram.draw(shown, _) {
-    command is :diagram(account, sweep)
+    command is :diagram(name, sweep)
+      and pendulum.account_named(name) is some(account)
       and identical(
         shown,
         sweeps.sweep(pendulum.for_account(account), sweep.range(pendulum.for_account(account))),
@@ -123,13 +143,15 @@ fn run(command: Command) -> Text {
   }
 
   match command {
-    :pendulum(account) => report.heading(account)
-    :diagram(account, sweep) => {
+    :pendulum(name) => report.heading(read_account(name))
+    :diagram(name, sweep) => {
+      account = read_account(name)
       variant = pendulum.for_account(account)
       rows = sweeps.sweep(variant, sweep.range(variant))
       "{report.heading(account)}\n{diagram.draw(rows, sweep.width)}"
     }
-    :probe(account, push) => {
+    :probe(name, push) => {
+      account = read_account(name)
       observation = motions.observe(pendulum.for_account(account), push)
       "{report.heading(account)}\n{report.evidence(observation)}"
     }
@@ -148,7 +170,10 @@ fn main() -> u8 {
     return cli.report(e)
   }
 
-  output = run(command) catch e { return io.report(2, "chaoslab: {e}") }
+  output = run(command) catch e {
+    return if e is cli.Error(invalid) { cli.report(invalid) } else { io.report(2, "chaoslab: {e}") }
+  }
+
   print(output)
 }
 

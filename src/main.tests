@@ -270,7 +270,7 @@ test "a roster that can't be used is refused before any work is done" with scena
     expect run_command("{answers} -", input: "ada\nAda\n")
       == refusal("lines 1 and 2 of the roster are the same account")
     expect run_command("{answers} -", input: "ada\t12\n")
-      == refusal("line 1 of the roster has a tab or another control character")
+      == refusal("line 1 of the roster has the control character U+0009")
   })
 }
 
@@ -601,10 +601,12 @@ test "wherever a name is refused, the message gives its first barred character" 
       name: Text = "\u{200e}a{c}d\u{7}a"
       reason = "has the control character U+{Int(c).hex(4).upper_ascii()}"
       rows.add("\"{name}\",1\n")
-      endings.push("isn't on the roster: it {reason}")
+      endings.push("isn't on the roster, and {reason}")
 
-      // An argument can't hold U+0000, and a line feed ends a roster's line.
-      if c != '\u{0}' {
+      // In a simulated argument, U+10FE80 stands for the byte 0x80, and there can be no U+0000.
+      if c == '\u{10fe80}' {
+        expect run_named("pendulum #", name) == refusal("ACCOUNT: isn't UTF-8 text (see --help)")
+      } else if c != '\u{0}' {
         expect run_named("pendulum #", name) == refusal("ACCOUNT: {reason} (see --help)")
       }
 

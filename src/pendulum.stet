@@ -5,11 +5,44 @@
 import sha256
 import unicode
 
-// An account name, as it was typed.
+// An account name, as it's shown: the way it was typed, but without its direction marks.
 pub type Account = Text where is_account(it), "must be a name with no control characters"
 
 fn is_account(name: Str) -> Bool {
   not looks_blank(name) and not name.chars.any(c => c.is_unsafe_to_print())
+}
+
+// Returns none if the name is refused, and `refusal` then says why.
+pub fn account_named(name: Str) -> Account? { Account.of(without_direction_marks(name)) }
+
+pub fn without_direction_marks(name: Str) -> Text {
+  var kept = ""
+  for c in name.chars {
+    if not is_direction_mark(c) { kept.push_char(c) }
+  }
+
+  kept
+}
+
+// These come along with pasted text. Overrides and the like are refused, since they reorder a line.
+fn is_direction_mark(c: Char) -> Bool { c is '\u{200e}' | '\u{200f}' | '\u{61c}' }
+
+pub fn is_refused(c: Char) -> Bool { c.is_unsafe_to_print() and not is_direction_mark(c) }
+
+pub type Refusal = blank | control(Char)
+
+pub Refusal is Shown {
+  fn text(self) -> LogLine {
+    match self {
+      :blank => "is blank"
+      :control(c) => "has the control character U+{Int(c).hex(4).upper_ascii()}"
+    }
+  }
+}
+
+pub fn refusal(name: Str) -> Refusal? {
+  if looks_blank(name) { return :blank }
+  :control(try name.chars.first_where(c => is_refused(c)))
 }
 
 pub fn looks_blank(name: Str) -> Bool { as_seen(name).is_empty() }

@@ -29,12 +29,12 @@ test "curly apostrophes, Turkish case and look-alike letters keep their own pend
   expect for_account("\u{430}da") != for_account("ada")  // This begins with a Cyrillic letter.
 }
 
-// Only a name with a control character may be refused. Any other has to be the account `plain`.
+// Only a name with a barred character may be refused. Any other has to be the account `plain`.
 fn expect_account(name: Str, plain: Account) {
-  if Account.of(name) is some(account) {
+  if account_named(name) is some(account) {
     expect for_account(account) == for_account(plain)
   } else {
-    expect name.chars.any(c => c.is_unsafe_to_print())
+    expect name.chars.any(c => helpers.is_barred(c))
   }
 }
 
@@ -75,6 +75,25 @@ test "whatever can be seen in a name is part of the account" {
 
 test "a blank name, or one that could garble the terminal, isn't an account" {
   expect not is_account(each("", "  ", "\u{a0}", "\u{200b}", "a\nb", "a\tb", "\u{1b}[2J"))
+}
+
+test "a name with no direction mark is kept as it's typed, and so is its pendulum" (
+  account: Account,
+) {
+  expect account_named(account) == account
+}
+
+test "just the barred characters get a name refused, and just the direction marks are dropped" {
+  for code in 0..=0x10ffff {
+    c = Char.of(u32(code)) else continue
+    name: Text = "a{c}"
+    if helpers.is_barred(c) {
+      expect account_named(name) is none and refusal(name) == :control(c)
+    } else {
+      expect account_named(name) == if helpers.direction_marks.has(c) { "a" } else { name }
+      expect refusal(name) is none
+    }
+  }
 }
 
 test "similar names in a large class all get different pendulums" {

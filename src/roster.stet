@@ -1,14 +1,18 @@
 // Reads a class's roster, which has an account name on each line.
 import unicode
-import ./pendulum { Account }
+import ./pendulum { Account, Refusal }
 
-pub type Problem = not_utf8 | not_a_name(line: Int) | repeated(line: Int, first_line: Int) | empty
+pub type Problem =
+  | not_utf8
+  | not_a_name(line: Int, Refusal)
+  | repeated(line: Int, first_line: Int)
+  | empty
 
 Problem is Shown {
   fn text(self) -> LogLine {
     match self {
       :not_utf8 => "the roster isn't UTF-8 text"
-      :not_a_name(line) => "line {line} of the roster has a tab or another control character"
+      :not_a_name(line, refusal) => "line {line} of the roster {refusal}"
       :repeated(line, first_line) =>
         "lines {first_line} and {line} of the roster are the same account"
       :empty => "the roster has no account names"
@@ -29,7 +33,8 @@ pub fn parse(text: Str) -> List<Account> {
     line = index + 1
     name = name_on(written)
     if pendulum.looks_blank(name) { continue }
-    account = Account.of(name) else fail Problem.not_a_name(line)
+    if pendulum.refusal(name) is some(refusal) { fail Problem.not_a_name(line, refusal) }
+    account: Account = name
     first_line = first_lines.get_or_insert(pendulum.account_key(account), line)
     if first_line != line { fail Problem.repeated(line, first_line) }
     accounts.push(account)
@@ -39,7 +44,9 @@ pub fn parse(text: Str) -> List<Account> {
   accounts
 }
 
-fn name_on(line: Str) -> Text { unicode.trim(quoted_cell(line) else line) }
+fn name_on(line: Str) -> Text {
+  unicode.trim(pendulum.without_direction_marks(quoted_cell(line) else line))
+}
 
 // Returns what's inside the quotes, or none unless the line is one whole quoted cell.
 fn quoted_cell(line: Str) -> Text? {
@@ -52,7 +59,7 @@ fn quoted_cell(line: Str) -> Text? {
 
 // An invisible character that's refused in a name is refused around its quotes too.
 fn is_padding(text: Str) -> Bool {
-  pendulum.looks_blank(text) and text.chars.all(c => c.is_space() or not c.is_unsafe_to_print())
+  pendulum.looks_blank(text) and text.chars.all(c => c.is_space() or not pendulum.is_refused(c))
 }
 
 spec fn has_no_repeats(accounts: [Account]) -> Bool {

@@ -16,7 +16,7 @@ expect parse("\u{feff}ada\r\n\u{feff}\r\n") == ["ada"]
 
 expect parse("ada\n\ngrace\nADA\n") fails :repeated(4, 1)
 expect parse("ada\n\"Ada\"\n") fails :repeated(2, 1)
-expect parse("ada\ngrace\t12\n") fails :not_a_name(2)
+expect parse("ada\ngrace\t12\n") fails :not_a_name(2, :control('\t'))
 expect parse("") fails :empty
 expect parse(" \n\n") fails :empty
 
@@ -104,7 +104,10 @@ test "a line is what a CSV reader finds in it if that's one quoted cell, and oth
 }
 
 // What's around the quotes is no way to slip in a character that's refused.
-expect parse(each("\u{202e}\"ada\"", "\"ada\"\u{202e}", "\"a\u{202e}da\"")) fails :not_a_name(1)
+expect parse(each("\u{202e}\"ada\"", "\"ada\"\u{202e}", "\"a\u{202e}da\"")) fails :not_a_name(
+  1,
+  :control('\u{202e}'),
+)
 
 test "no invisible character costs a student their line, and direction marks aren't shown" {
   (before, after) = each(("", "Ada"), ("A", "da"), ("Ada", ""))

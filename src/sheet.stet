@@ -37,7 +37,7 @@ pub data Column { number: Int, heading: Text }
 
 pub data Row {
   number: Int,           // As a spreadsheet shows it.
-  name: Text,            // As it's written.
+  name: Text,            // As it's written, but without direction marks.
   key: Text?,            // The key of the account that it names, or none if it isn't a name.
   replies: List<Reply>,  // One for each of the sheet's questions.
 }
@@ -104,7 +104,7 @@ fn heading_key(heading: Str) -> Text {
 fn Columns.pick(self, number: Int, cells: [Text]) -> Row {
   if cells.size != @count { fail Problem.uneven(number, cells.size, @count) }
 
-  name = unicode.trim(cells[@account])
+  name = unicode.trim(pendulum.without_direction_marks(cells[@account]))
   Row {
     number,
     name,

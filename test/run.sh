@@ -25,7 +25,13 @@ expect_exit 0 pendulum ada
 expect_text out "0.503833 angle'"
 
 expect_exit 2 pendulum ' '
-expect_text err ACCOUNT
+expect_text err 'ACCOUNT: is blank'
+
+expect_exit 2 pendulum "$(printf 'zo\353')"
+expect_text err "ACCOUNT: isn't UTF-8 text"
+
+expect_exit 2 pendulum "$(printf 'a\364\217\272\200')"
+expect_text err U+10FE80
 
 # Output that can't be written gives exit code 3, whatever the command.
 expect_lost_output() {
