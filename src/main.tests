@@ -563,6 +563,26 @@ test "a pasted name that looks blank is refused as blank" with scenarios {
   })
 }
 
+test "a doubling in a window of chaos is far, even within the tolerance" with scenarios {
+  set_time_limit(120s)
+  stdout = """
+    account  4 -> 8  8 -> 16  chaos  score
+    rv176    right   far      right  2
+
+    rv176, 8 -> 16, far: 1.08327 is period 8, 1.08328 is period 16
+
+    """
+
+  with_tool(() => {
+    write_file("roster.txt", "rv176\n")
+    write_file(
+      "sheet.csv",
+      "account,4 -> 8,8 -> 16,chaos\nrv176,1.079-1.0802,1.08327-1.08328,1.083\n",
+    )
+    expect run_command("mark roster.txt sheet.csv --within 0.002") == CommandResult { stdout }
+  })
+}
+
 const commands_with_a_name: [Str] = ["pendulum #", "probe # 1", "diagram # --from 1 --to 1"]
 
 fn run_named(command: Str, name: Str) -> CommandResult {
