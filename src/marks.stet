@@ -50,6 +50,14 @@ fn for_student(account: Account, replies: [Reply], within: Tolerance) -> Paper {
     }
   }
 
+  // A bracket that begins above the table's chaotic push is never right, whatever the tolerance.
+  claim every i, answer in result.answers {
+    if replies[i].question.read(replies[i].cell) is some([low, _])
+        and low > (sweeps.first_chaos(own) else 1.11) {
+      answer.mark is :wrong | :far
+    }
+  }
+
   // The verdicts that a student is shown are their own too.
   claim every answer in result.answers {
     every probe in answer.probes { probe.motion == motions.observe(own, probe.push).motion }
@@ -121,6 +129,7 @@ spec fn mark_due(variant: Pendulum, chaos: Push?, within: Tolerance, reply: Repl
   if at_low is not :undecided and at_low != asked[0] { return :wrong }
   if at_high is not :undecided and at_high != asked[asked.size - 1] { return :wrong }
   if low < 1.04 or high - (chaos else 1.11) > within { return :far }
+  if reply.question is not :chaos and low > (chaos else 1.11) { return :far }
   if high - low > within { return :wide }
   if at_low is :undecided or at_high is :undecided { :undecided } else { :right }
 }

@@ -54,6 +54,31 @@ test "with no chaotic push in the table, the road ends at 1.11" {
   expect not marker.is_far(1.111) and marker.is_far(1.11101)
 }
 
+// The verdicts are made up, so that a bracket can be anywhere.
+test "a bracket is far once it begins past chaos, unless it's wrong" (
+  within: Tolerance,
+  has_chaos: Bool,
+) {
+  marker = Marker { ..ada, first_chaos: if has_chaos { 1.09 } else { none }, within }
+  end: Push = if has_chaos { 1.09 } else { 1.11 }
+  needed = Question.eight_to_sixteen.needed()
+  cases: List<(Push, Motion, Mark)> = [
+    (end - 0.00001, :repeating(8), :right),
+    (end, :repeating(8), :right),
+    (end + 0.00001, :repeating(8), :far),
+    (end + 0.00001, :undecided, :far),
+    (end + 0.00001, :repeating(4), :wrong),
+  ]
+
+  for (low, motion, mark) in cases {
+    probes = [Probe { push: low, motion }, Probe { push: low + 0.0001, motion: :repeating(16) }]
+    expect marker.judge(probes, needed) == mark
+  }
+
+  // An answer to chaos may still be as far past it as the tolerance.
+  expect marker.judge([Probe { push: end + within, motion: :chaotic }], [:chaotic]) == :right
+}
+
 test "even the most unusual pendulums' table answers are right, at either extreme of tolerance" {
   set_time_limit(120s)
   variant = Pendulum { damping: each(0.495, 0.505), rhythm: each(0.664, 0.669) }
