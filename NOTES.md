@@ -23,6 +23,7 @@
 13. If no name is wider than nine columns, no line of the brief table is wider than 80.
 14. Saving a roster from a spreadsheet, with its names in quotes, changes nobody's answers or marks.
 15. An account name that has been accepted keeps its pendulum in later versions.
+16. A bracket that begins above my table's chaotic push is never right.
 
 ## Other rules
 - Case, outer spaces, invisible characters and the way an accent is typed don't change an account.
@@ -71,8 +72,6 @@
 - Rows are numbered as a spreadsheet shows them, so a line break inside a cell doesn't count.
 - An answer's push is read as `probe` reads it, so `+1.09` and `1.090000` are both 1.09. One with an
   exponent, a sixth decimal place that isn't 0, or a value above 3 is `unreadable`.
-- If a student's table has no chaotic push, a push is `far` when it's more than the tolerance above
-  1.11.
 - "right for grace" compares pushes by value, not by spelling. It's never added to a `chaos` answer.
 - `--csv` writes each name as the roster has it, less a quoted cell's quotes and any direction marks,
   even one that a spreadsheet would take for a formula. A name is quoted only if it has a comma or a

@@ -88,8 +88,9 @@ An answer gets the first of these that applies, and the score counts those that 
 1. `blank`: the cell is blank, or the student has no row.
 2. `unreadable`: it isn't in the form above. Pushes are written as for `probe`, but with no exponent.
 3. `wrong`: a push has a decided verdict other than the one needed.
-4. `far`: a push is below 1.04, or more than the tolerance above the answer table's chaotic push. If
-   the table has none, 1.11 stands in for it.
+4. `far`: a push is below 1.04, or more than the tolerance above the answer table's chaotic push. A
+   bracket is also `far` if its weaker push is above that push at all. If the table has none, 1.11
+   stands in for it.
 5. `wide`: the bracket's ends are more than the tolerance apart.
 6. `undecided`: a push is undecided.
 7. `right`.
@@ -154,6 +155,8 @@ Proved of the marks, once the sheet has been accepted and read:
 - An answer that can be read gets the first mark that applies, from `wrong` to `right`, on that
   student's own pendulum. Which cells are `blank` or `unreadable` is only tested.
 - An answer is right only if `probe` gives each of its pushes the needed verdict on that pendulum.
+- A bracket that begins above the table's chaotic push, or above 1.11 if there's none, is never
+  right, at any tolerance.
 - A student's marks are the same in any class, whatever their classmates answered. But one malformed
   row, such as one with an extra cell, gets the whole sheet refused.
 - The answer table's chaotic push is marked right at any tolerance.

@@ -50,14 +50,6 @@ fn for_student(account: Account, replies: [Reply], within: Tolerance) -> Paper {
     }
   }
 
-  // A bracket that begins above the table's chaotic push is never right, whatever the tolerance.
-  claim every i, answer in result.answers {
-    if replies[i].question.read(replies[i].cell) is some([low, _])
-        and low > (sweeps.first_chaos(own) else 1.11) {
-      answer.mark is :wrong | :far
-    }
-  }
-
   // The verdicts that a student is shown are their own too.
   claim every answer in result.answers {
     every probe in answer.probes { probe.motion == motions.observe(own, probe.push).motion }
@@ -94,15 +86,19 @@ fn Marker.judge(self, probes: [Probe], needed: [Motion]) -> Mark {
   }
 
   if probes.any(probe => @is_far(probe.push)) { return :far }
+
+  // A doubling past the end of the road is another cycle's, in a window of chaos.
+  if probes is [low, _] and low.push > @road_end() { return :far }
   if probes is [low, high] and high.push - low.push > @within { return :wide }
   if probes.any(probe => probe.motion is :undecided) { :undecided } else { :right }
 }
 
 // The same verdicts turn up again beyond the road to chaos, so they aren't enough.
 fn Marker.is_far(self, push: Push) -> Bool {
-  road_end = @first_chaos else sweeps.class_range.to
-  push < sweeps.class_range.from or push > road_end + @within
+  push < sweeps.class_range.from or push > @road_end() + @within
 }
+
+fn Marker.road_end(self) -> Push { @first_chaos else sweeps.class_range.to }
 
 pub fn Paper.score(self) -> Int { @answers.count(answer => answer.mark is :right) }
 
@@ -149,6 +145,20 @@ pub proof fn classmates_are_ignored(
   require sheet.handed_in_by(class[at]) == other_sheet.handed_in_by(class[at])
 
   claim for_class(class, sheet, within)[at] == for_class(other_class, other_sheet, within)[other_at]
+}
+
+// A bracket that begins above the table's chaotic push is never right, whatever the tolerance.
+pub proof fn bracket_past_chaos_is_never_right(
+  account: Account,
+  replies: [Reply],
+  at: Int,
+  within: Tolerance,
+) {
+  require 0 <= at < replies.size
+  require replies[at].question.read(replies[at].cell) is some([low, _])
+    and low > (sweeps.first_chaos(pendulum.for_account(account)) else 1.11)
+
+  claim for_student(account, replies, within).answers[at].mark is not :right
 }
 
 pub proof fn table_chaos_is_right(account: Account, cell: Text, within: Tolerance) {
