@@ -583,6 +583,22 @@ test "a doubling in a window of chaos is far, even within the tolerance" with sc
   })
 }
 
+test "invisible characters in an answer don't make it unreadable" with scenarios {
+  set_time_limit(120s)
+  stdout = """
+    account  1 -> 2  chaos  score
+    Ada      right   right  2
+
+    """
+
+  rows = "ada,,1.08\nada\u{200e},\u{200e}1.072\u{2060}-1.0\u{200b}73,1.09\u{200b}\n"
+  with_tool(() => {
+    write_file("roster.txt", "Ada\u{200f}\n")
+    write_file("sheet.csv", "account,1 -> 2,chaos\n{rows}")
+    expect run_command("mark roster.txt sheet.csv") == CommandResult { stdout }
+  })
+}
+
 const commands_with_a_name: [Str] = ["pendulum #", "probe # 1", "diagram # --from 1 --to 1"]
 
 fn run_named(command: Str, name: Str) -> CommandResult {
