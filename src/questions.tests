@@ -1,4 +1,5 @@
 import ./doublings
+import ./helpers
 
 expect Question.four_to_eight.needed() == [:repeating(4), :repeating(8)]
 expect Question.chaos.needed() == [:chaotic]
@@ -69,5 +70,23 @@ test "pushes are read back as the answer table writes them" (a: Push, b: Push) {
     expect Question.two_to_four.read("{a}-{b}") == [a, b]
   } else {
     expect Question.two_to_four.read("{a}-{b}") is none
+  }
+}
+
+test "no invisible character changes how an answer is read, wherever it is" {
+  (question, cell) = each(
+    (Question.chaos, " +1.09 "),
+    (Question.chaos, "1. 09"),
+    (Question.one_to_two, "1.07-1.08"),
+    (Question.one_to_two, "-0 – 3"),
+    (Question.one_to_two, "1.07 1.08"),
+  )
+
+  (chars, plain) = (cell.char_list(), question.read(cell))
+  for at in 0..=chars.size {
+    before = chars[..at].map(c => "{c}").join("")
+    for invisible in helpers.invisible_chars() {
+      expect question.read("{before}{invisible}{cell[before.size..]}") == plain
+    }
   }
 }
