@@ -67,7 +67,8 @@ out with a warning.
 
 A doubling's answer is a bracket: two different pushes, the weaker first, joined by a hyphen or an en
 dash. `1 -> 2` needs period 1 at the first and period 2 at the second, and so on. `chaos` needs one
-chaotic push. With `ada`, `grace` and `alan` on the roster, this sheet
+chaotic push. Invisible characters are ignored anywhere in an answer. With `ada`, `grace` and `alan` on
+the roster, this sheet
 
     account,2 -> 4,chaos
     grace,1.08544-1.08547,1.09

@@ -2,6 +2,7 @@
 import unicode
 import ./cycles { Period }
 import ./motions { Motion }
+import ./pendulum
 import ./swing { Push, Strength }
 
 pub table Question | heading: Str | doubling_from: Period? {
@@ -24,10 +25,11 @@ pub fn Question.read(self, cell: Str) -> List<Push>? {
     if self is :chaos { pushes.size == 1 } else { pushes is [low, high] and low < high }
   }
 
-  if self is :chaos { return [try read_push(cell)] }
+  seen = pendulum.as_seen(cell)
+  if self is :chaos { return [try read_push(seen)] }
 
   // It's the last hyphen that joins the pushes, since the first push may be written -0.
-  halves = if cell.contains("–") { cell.cut_text("–") } else { cell.cut_last('-') }
+  halves = if seen.contains("–") { seen.cut_text("–") } else { seen.cut_last('-') }
   (first, some(second)) = halves else return none
   (low, high) = (try read_push(first), try read_push(second))
   if low < high { [low, high] } else { none }
