@@ -6,7 +6,7 @@ import sha256
 import unicode
 
 // An account name, as it's shown: the way it was typed, but without its direction marks.
-pub type Account = Text where is_account(it), "must be a name with no control characters"
+pub type Account = Text where is_account(it)
 
 fn is_account(name: Str) -> Bool {
   not looks_blank(name) and not name.chars.any(c => c.is_unsafe_to_print())
