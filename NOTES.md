@@ -1,10 +1,5 @@
 # Notes
 
-## Open questions
-- `--brief` rounds "to four decimal places", but which way? The nearest value would break rules 5 and
-  11 for most brackets: ada's `1.07239-1.07246` would begin at 1.0724, which is undecided. So for now
-  a bracket is rounded outward, which also fits every case in the ticket.
-
 ## Rules that must always hold
 1. The period that I'm told is the smallest whole number of pushes that repeats within tolerance.
 2. My motion is called chaotic only when separation keeps growing at both step sizes.
@@ -47,6 +42,10 @@
 - For a run that has settled, both of `probe`'s rate columns show its cycle's rate.
 - The two step sizes have to agree on a period, but not on the cycle. So runs that land on mirror
   images of one cycle agree, as at 3 for `ada`, and the motion is repeating.
+- The step sizes stay at 64 and 128, though finer ones can find a narrow window that both miss. So
+  `probe ada 2.065` is chaotic, where 256 steps would give period 45.
+- The table finds chaos by steps of 0.0005, so its push can be late, and the limits for `far` move with
+  it. `rw2318` is chaotic at 1.09194, but its table says 1.0940.
 - `answers` needs no secret, since a student can find all that it shows.
 - The answer table doesn't warn of students with the same answers. `student7970` and `student8614`
   share a pendulum, which happens in about one class of 60 in 28,000.

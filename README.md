@@ -176,8 +176,9 @@ Only tested:
   cycles that were tried.
 - That the rule for a period is strict enough to leave out a motion that's still settling.
 - That the doublings are found, that their brackets hold the true values, and their ratio.
-- Which spellings count as one account, that names keep the pendulums they have today, and that
-  classmates get different ones. There are 50 million pendulums, so two names could share one by chance.
+- Which names are refused, which spellings count as one account, that names keep the pendulums they
+  have today, and that classmates get different ones. There are 50 million pendulums, so two names could
+  share one by chance.
 - Reading the command line, that a good roster is accepted with every name in order, and that putting
   its names in quotes changes nothing.
 - That `answers` and `mark` use the files and options that they were given, such as `--within`.

@@ -1,5 +1,7 @@
 # Reviews
 
+The owner has answered all eight of the questions below. README.md and NOTES.md say what holds now.
+
 ## 2027-01-07: the whole program, after `answers --brief`
 
 No bug was found.
