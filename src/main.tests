@@ -266,7 +266,10 @@ test "a roster that can't be used is refused before any work is done" with scena
     write_file("class", [0xff, '\n'])
     expect run_command("{answers} class") == refusal("the roster isn't UTF-8 text")
 
-    expect run_command("{answers} -", input: "") == refusal("the roster has no account names")
+    for input in ["", "\"\"\n \u{200b}\n\" \"\n"] {
+      expect run_command("{answers} -", input: input) == refusal("the roster has no account names")
+    }
+
     expect run_command("{answers} -", input: "ada\nAda\n")
       == refusal("lines 1 and 2 of the roster are the same account")
     expect run_command("{answers} -", input: "ada\t12\n")
@@ -704,6 +707,92 @@ test "mark refuses a bad command line or roster" with scenarios {
       == refusal("the roster and the sheet can't both be standard input")
     expect run_command("mark - sheet.csv", input: "ada\nAda\n")
       == refusal("lines 1 and 2 of the roster are the same account")
+  })
+}
+
+test "answers prints the full table and its legend" with scenarios {
+  set_time_limit(120s)
+  stdout = """
+    account  damping   rhythm    1 -> 2           2 -> 4           4 -> 8           8 -> 16          ratio  chaos    rates
+    ada      0.503833  0.666382  1.07239-1.07246  1.08544-1.08547  1.08824-1.08826  1.08884-1.08885  4.7    1.09000  +0.189 +0.185
+
+    1 -> 2   the period is 1 at the first push and 2 at the second, and undecided in between
+    ratio    how many times longer period 2 lasts than period 4 (Feigenbaum's constant is 4.669)
+    chaos    the first chaotic push in the student's diagram. A finer sweep may find an earlier one
+    rates    how quickly nearby starts separate there, per push, at the coarse and fine step sizes
+
+    """
+
+  with_tool(() => {
+    expect run_command("answers -", input: "ada\n") == CommandResult { stdout }
+  })
+}
+
+test "the narrowest diagram shows an undecided push among the cycles" with scenarios {
+  drawn = """
+             angle after a push (rad)
+             -0.524   -0.295   -0.066
+    push     +-----------+----------+  motion       rate
+    1.07240                  ?         undecided  -0.001
+    1.07640             o        o     period 2   -0.428
+    1.08040          o            o    period 2   -0.845
+    1.08440        o               o   period 2   -0.096
+    1.08840  oo       o o         ooo  period 8   -0.082
+
+    o repeating   . : # chaotic, from rare to frequent   ? undecided
+    rate: nearby starts separate by a factor of e^rate with each push
+
+    """
+
+  expect_ada_output("diagram ada --from 1.0724 --to 1.0895 --step 0.004 --width 24", drawn)
+}
+
+test "a run that never settles shows the mean and the least of its stretches" with scenarios {
+  evidence = """
+    Push 1.07240: undecided
+
+    steps per push  pushes discarded  period  separation rate  slowest stretch
+                64              5888       -           -0.002           -0.002
+               128              5888       -           -0.001           -0.001
+
+    after push      angle     speed
+          5889  -0.206957  1.959017
+          5890  -0.206954  1.959015
+          5891  -0.206957  1.959017
+          5892  -0.206954  1.959015
+          5893  -0.206957  1.959017
+          5894  -0.206954  1.959015
+          5895  -0.206957  1.959017
+          5896  -0.206954  1.959015
+
+    """
+
+  expect_ada_output("probe ada 1.0724", evidence)
+}
+
+test "a name on the command line keeps its quotes" with scenarios {
+  heading = "Pendulum of \"Ada\"\n  angle'' + 0.495931 angle' + sin(angle) = push cos(0.666125 t)\n"
+  with_tool(() => {
+    expect run_named("pendulum #", "\u{200e}\"Ada\"\u{200f}") == CommandResult { stdout: heading }
+  })
+}
+
+test "a row with a refused name doesn't replace the student's own" with scenarios {
+  set_time_limit(120s)
+  stdout = "account  1 -> 2  score\nada      right   1\n"
+  stderr = """
+    chaoslab: column 3 is ignored, since it isn't a question: Notes
+    chaoslab: row 3 is left out, since "\\xe2\\x80\\xaeada" isn't on the roster, and has the control character U+202E
+
+    """
+
+  with_tool(() => {
+    write_file("roster.txt", "ada\n")
+    write_file(
+      "sheet.csv",
+      "account,1 -> 2,Notes\nada,1.072-1.073,\n\u{202e}ada,1.07-1.071,again\n",
+    )
+    expect run_command("mark roster.txt sheet.csv") == CommandResult { stdout, stderr }
   })
 }
 
