@@ -7,6 +7,7 @@ import ./questions { Question }
 import ./sheet { Reply, Sheet }
 import ./sweeps
 import ./swing { Push, Strength }
+import ./visible
 
 pub type Tolerance = Strength where 0.0002 <= it <= 0.01, "must be from 0.0002 to 0.01"
 
@@ -72,7 +73,7 @@ fn Marker.mark(self, reply: Reply) -> Marked {
   claim result.mark == mark_due(@variant, @first_chaos, @within, reply)
 
   question = reply.question
-  if pendulum.looks_blank(reply.cell) { return Marked { question, mark: :blank, probes: [] } }
+  if visible.looks_blank(reply.cell) { return Marked { question, mark: :blank, probes: [] } }
   pushes = question.read(reply.cell) else return Marked { question, mark: :unreadable, probes: [] }
   probes = pushes.map(push => Probe { push, motion: motions.observe(@variant, push).motion })
   Marked { question, mark: @judge(probes, question.needed()), probes }
@@ -117,7 +118,7 @@ spec fn asked_for(question: Question) -> [Motion] {
 
 // A single push is treated as a bracket whose ends are the same.
 spec fn mark_due(variant: Pendulum, chaos: Push?, within: Tolerance, reply: Reply) -> Mark {
-  if pendulum.looks_blank(reply.cell) { return :blank }
+  if visible.looks_blank(reply.cell) { return :blank }
   pushes = reply.question.read(reply.cell) else return :unreadable
   asked = asked_for(reply.question)
   (low, high) = (pushes[0], pushes[pushes.size - 1])
@@ -164,7 +165,7 @@ pub proof fn bracket_past_chaos_is_never_right(
 pub proof fn table_chaos_is_right(account: Account, cell: Text, within: Tolerance) {
   require sweeps.first_chaos(pendulum.for_account(account)) is some(chaos)
     and Question.chaos.read(cell) == [chaos]
-  require not pendulum.looks_blank(cell)
+  require not visible.looks_blank(cell)
 
   claim for_student(account, [Reply { question: :chaos, cell }], within).answers[0].mark is :right
 }
@@ -184,7 +185,7 @@ pub proof fn table_bracket_is_right(
 
   require reply.question.doubling_from == found.period
   require reply.question.read(reply.cell) == [found.low, found.high]
-  require not pendulum.looks_blank(reply.cell)
+  require not visible.looks_blank(reply.cell)
 
   claim for_student(account, [reply], within).answers[0].mark is :right
 }
@@ -208,7 +209,7 @@ pub proof fn brief_bracket_is_right(
 
   require reply.question.doubling_from == found.period
   require reply.question.read(reply.cell) == [bracket.low, bracket.high]
-  require not pendulum.looks_blank(reply.cell)
+  require not visible.looks_blank(reply.cell)
 
   claim for_student(account, [reply], within).answers[0].mark is :right
 }

@@ -4,12 +4,13 @@
 // gives the whole class new pendulums.
 import sha256
 import unicode
+import ./visible
 
 // An account name, as it's shown: the way it was typed, but without its direction marks.
 pub type Account = Text where is_account(it)
 
 fn is_account(name: Str) -> Bool {
-  not looks_blank(name) and not name.chars.any(c => c.is_unsafe_to_print())
+  not visible.looks_blank(name) and not name.chars.any(c => c.is_unsafe_to_print())
 }
 
 // Returns none if the name is refused, and `refusal` then says why.
@@ -41,24 +42,12 @@ pub Refusal is Shown {
 }
 
 pub fn refusal(name: Str) -> Refusal? {
-  if looks_blank(name) { return :blank }
+  if visible.looks_blank(name) { return :blank }
   :control(try name.chars.first_where(c => is_refused(c)))
 }
 
-pub fn looks_blank(name: Str) -> Bool { as_seen(name).is_empty() }
-
 // Two names belong to the same account if they have the same key.
-pub fn account_key(account: Account) -> Text { unicode.name_key(as_seen(account)) }
-
-// Returns the name without its invisible characters, and with one plain space between its words.
-pub fn as_seen(name: Str) -> Text {
-  var visible = ""
-  for c in name.chars {
-    if not unicode.is_default_ignorable(c) { visible.push_char(c) }
-  }
-
-  unicode.words(visible).join(" ")
-}
+pub fn account_key(account: Account) -> Text { unicode.name_key(visible.as_seen(account)) }
 
 // Parameters are exact decimals, so the printed pendulum is the one that's simulated.
 pub type Parameter = Decimal(6)

@@ -2,8 +2,8 @@
 import unicode
 import ./cycles { Period }
 import ./motions { Motion }
-import ./pendulum
 import ./swing { Push, Strength }
+import ./visible
 
 pub table Question | heading: Str | doubling_from: Period? {
   one_to_two       | "1 -> 2"     | 1
@@ -25,7 +25,7 @@ pub fn Question.read(self, cell: Str) -> List<Push>? {
     if self is :chaos { pushes.size == 1 } else { pushes is [low, high] and low < high }
   }
 
-  seen = pendulum.as_seen(cell)
+  seen = visible.as_seen(cell)
   if self is :chaos { return [try read_push(seen)] }
 
   // It's the last hyphen that joins the pushes, since the first push may be written -0.

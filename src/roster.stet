@@ -1,6 +1,7 @@
 // Reads a class's roster, which has an account name on each line.
 import unicode
 import ./pendulum { Account, Refusal }
+import ./visible
 
 pub type Problem =
   | not_utf8
@@ -32,7 +33,7 @@ pub fn parse(text: Str) -> List<Account> {
 
     line = index + 1
     name = name_on(written)
-    if pendulum.looks_blank(name) { continue }
+    if visible.looks_blank(name) { continue }
     if pendulum.refusal(name) is some(refusal) { fail Problem.not_a_name(line, refusal) }
     account: Account = name
     first_line = first_lines.get_or_insert(pendulum.account_key(account), line)
@@ -59,7 +60,7 @@ fn quoted_cell(line: Str) -> Text? {
 
 // An invisible character that's refused in a name is refused around its quotes too.
 fn is_padding(text: Str) -> Bool {
-  pendulum.looks_blank(text) and text.chars.all(c => c.is_space() or not pendulum.is_refused(c))
+  visible.looks_blank(text) and text.chars.all(c => c.is_space() or not pendulum.is_refused(c))
 }
 
 spec fn has_no_repeats(accounts: [Account]) -> Bool {

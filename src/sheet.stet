@@ -3,6 +3,7 @@ import csv
 import unicode
 import ./pendulum { Account }
 import ./questions { Question }
+import ./visible
 
 pub type Problem =
   | not_utf8
@@ -51,7 +52,7 @@ pub fn parse(text: Str) -> Sheet {
 
   var rows = List<Row>()
   while read_row(edit reader) {
-    if reader.row.all(cell => pendulum.looks_blank(cell)) { continue }
+    if reader.row.all(cell => visible.looks_blank(cell)) { continue }
     rows.push(columns.pick(reader.row_number, reader.row))
   }
 
@@ -80,7 +81,7 @@ fn find_columns(headings: [Text]) -> Columns {
   var ignored = List<Column>()
   for at, heading in headings {
     is_read = at == account or questions.any(((_, column)) => column == at)
-    if not is_read and not pendulum.looks_blank(heading) {
+    if not is_read and not visible.looks_blank(heading) {
       ignored.push(Column { number: at + 1, heading })
     }
   }
@@ -96,7 +97,7 @@ fn find_column(headings: [Text], wanted: Str) -> Int? {
 }
 
 fn heading_key(heading: Str) -> Text {
-  var key = pendulum.as_seen(heading).replace(" ", "").lower_ascii()
+  var key = visible.as_seen(heading).replace(" ", "").lower_ascii()
   for arrow in ["→", "–>", "—>"] { key = key.replace(arrow, "->") }
   key
 }
