@@ -3,7 +3,8 @@ import parallel
 import unicode
 import ./doublings { Doubling }
 import ./motions { Motion, Observation }
-import ./pendulum { Account, Pendulum }
+import ./names { Account }
+import ./pendulum { Pendulum }
 import ./report
 import ./sweeps
 import ./swing { Push }

@@ -2,7 +2,7 @@
 import csv
 import unicode
 import ./marks { Marked, Paper }
-import ./pendulum { Account }
+import ./names { Account }
 import ./questions { Question }
 import ./report
 

@@ -8,7 +8,8 @@ import ./diagram
 import ./gradebook
 import ./marks
 import ./motions
-import ./pendulum { Account }
+import ./names { Account }
+import ./pendulum
 import ./report
 import ./roster
 import ./sheet { Sheet }
@@ -70,16 +71,16 @@ fn Sweep.range(self, variant: pendulum.Pendulum) -> Range {
   Range { ..road, step: @step else road.step }
 }
 
-fn read_account(name: Str) -> Account {
-  claim if succeeds { pendulum.account_named(name) == result }
+fn read_account(argument: Str) -> Account {
+  claim if succeeds { names.from_argument(argument) == :account(result) }
 
-  pendulum.account_named(name) else fail cli.invalid("chaoslab", "ACCOUNT: {why_refused(name)}")
-}
-
-// An argument's stray bytes arrive as made-up characters, which a message shouldn't name.
-fn why_refused(argument: Str) -> LogLine {
-  name = system.raw_name_bytes(argument).into_text() else return "isn't UTF-8 text"
-  "{pendulum.refusal(name) else panic("a name that isn't an account has a reason")}"
+  match names.from_argument(argument) {
+    :account(account) => account
+    // An argument's stray bytes arrive as made-up characters, which a message shouldn't name.
+    :refused(_, _) if system.raw_name_bytes(argument).into_text() is none =>
+      fail cli.invalid("chaoslab", "ACCOUNT: isn't UTF-8 text")
+    :refused(_, refusal) => fail cli.invalid("chaoslab", "ACCOUNT: {refusal}")
+  }
 }
 
 fn read_roster(file: cli.FileOrDash) -> List<Account> {
@@ -111,13 +112,13 @@ fn mark_class(roster_file: cli.FileOrDash, sheet_file: cli.FileOrDash, marking: 
   }
 
   for row in handed_in.strays(accounts) {
-    hint: LogLine = if pendulum.refusal(row.name) is some(refusal) and refusal is :control(_) {
-      ", and {refusal}"
-    } else {
-      ""
+    name = row.name.shown()
+    hint: LogLine = match row.name {
+      :account(_) | :refused(_, :blank) => ""
+      :refused(_, refusal) => ", and {refusal}"
     }
 
-    Log.line("chaoslab: row {row.number} is left out, since {row.name} isn't on the roster{hint}")
+    Log.line("chaoslab: row {row.number} is left out, since {name} isn't on the roster{hint}")
   }
 
   papers = marks.for_class(accounts, handed_in, marking.within)
@@ -129,13 +130,13 @@ fn run(command: Command) -> Text {
   // What's shown is of the account's own pendulum, at the pushes that were asked for.
   claim before report.evidence(shown) {
     command is :probe(name, push)
-      and pendulum.account_named(name) is some(account)
+      and names.from_argument(name) is :account(account)
       and identical(shown, motions.observe(pendulum.for_account(account), push))
   }
 
   claim before diagram.draw(shown, _) {
     command is :diagram(name, sweep)
-      and pendulum.account_named(name) is some(account)
+      and names.from_argument(name) is :account(account)
       and identical(
         shown,
         sweeps.sweep(pendulum.for_account(account), sweep.range(pendulum.for_account(account))),

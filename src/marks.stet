@@ -2,7 +2,8 @@
 import parallel
 import ./doublings
 import ./motions { Motion }
-import ./pendulum { Account, Pendulum }
+import ./names { Account }
+import ./pendulum { Pendulum }
 import ./questions { Question }
 import ./sheet { Reply, Sheet }
 import ./sweeps

@@ -31,7 +31,7 @@ test "curly apostrophes, Turkish case and look-alike letters keep their own pend
 
 // Only a name with a barred character may be refused. Any other has to be the account `plain`.
 fn expect_account(name: Str, plain: Account) {
-  if account_named(name) is some(account) {
+  if names.from_argument(name) is :account(account) {
     expect for_account(account) == for_account(plain)
   } else {
     expect name.chars.any(c => helpers.is_barred(c))
@@ -55,43 +55,6 @@ test "any run of spaces, of any kind, is as good as one plain space" {
     for second in chars_with("White_Space") {
       gap = "{first}{between}{second}"
       expect_account("{gap}Ada{gap}Lovelace{gap}", "Ada Lovelace")
-    }
-  }
-}
-
-test "a name with nothing to see isn't an account" {
-  for unseen in chars_with("Default_Ignorable_Code_Point") + chars_with("White_Space") {
-    expect not is_account("{unseen}") and not is_account("{unseen} {unseen}")
-  }
-}
-
-test "whatever can be seen in a name is part of the account" {
-  expect account_key("ada lovelace") != account_key("adalovelace")
-  for seen in chars_with(each("Letter", "Mark", "Number", "Punctuation", "Symbol")) {
-    if unicode.is_default_ignorable(seen) { continue }
-    expect account_key("a{seen}b") == unicode.name_key("a{seen}b")
-  }
-}
-
-test "a blank name, or one that could garble the terminal, isn't an account" {
-  expect not is_account(each("", "  ", "\u{a0}", "\u{200b}", "a\nb", "a\tb", "\u{1b}[2J"))
-}
-
-test "a name with no direction mark is kept as it's typed, and so is its pendulum" (
-  account: Account,
-) {
-  expect account_named(account) == account
-}
-
-test "just the barred characters get a name refused, and just the direction marks are dropped" {
-  for code in 0..=0x10ffff {
-    c = Char.of(u32(code)) else continue
-    name: Text = "a{c}"
-    if helpers.is_barred(c) {
-      expect account_named(name) is none and refusal(name) == :control(c)
-    } else {
-      expect account_named(name) == if helpers.direction_marks.has(c) { "a" } else { name }
-      expect refusal(name) is none
     }
   }
 }

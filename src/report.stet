@@ -1,7 +1,8 @@
 // The text that describes one student's pendulum, and its motion at one push.
 import unicode
 import ./motions { Motion, Observation }
-import ./pendulum { Account }
+import ./names { Account }
+import ./pendulum
 import ./runs { Run }
 
 // How many samples are listed for a motion that has no period.

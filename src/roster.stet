@@ -1,7 +1,5 @@
 // Reads a class's roster, which has an account name on each line.
-import unicode
-import ./pendulum { Account, Refusal }
-import ./visible
+import ./names { Account, Refusal }
 
 pub type Problem =
   | not_utf8
@@ -28,15 +26,17 @@ pub fn parse(text: Str) -> List<Account> {
 
   var accounts = List<Account>(), first_lines = Map<Text, Int>()
   for index, written in text.lines() {
-    invariant every account in accounts { first_lines.has(pendulum.account_key(account)) }
+    invariant every account in accounts { first_lines.has(names.key(account)) }
     invariant every _, first_line in first_lines { first_line <= index }
 
     line = index + 1
-    name = name_on(written)
-    if visible.looks_blank(name) { continue }
-    if pendulum.refusal(name) is some(refusal) { fail Problem.not_a_name(line, refusal) }
-    account: Account = name
-    first_line = first_lines.get_or_insert(pendulum.account_key(account), line)
+    account = match names.from_cell(quoted_cell(written) else written) {
+      :account(named) => named
+      :refused(_, :blank) => continue
+      :refused(_, refusal) => fail Problem.not_a_name(line, refusal)
+    }
+
+    first_line = first_lines.get_or_insert(names.key(account), line)
     if first_line != line { fail Problem.repeated(line, first_line) }
     accounts.push(account)
   }
@@ -45,28 +45,17 @@ pub fn parse(text: Str) -> List<Account> {
   accounts
 }
 
-fn name_on(line: Str) -> Text {
-  unicode.trim(pendulum.without_direction_marks(quoted_cell(line) else line))
-}
-
 // Returns what's inside the quotes, or none unless the line is one whole quoted cell.
 fn quoted_cell(line: Str) -> Text? {
   (before, some(rest)) = line.cut('"') else return none
   (inside, some(after)) = rest.cut_last('"') else return none
-  if not is_padding(before) or not is_padding(after) { return none }
+  if not names.is_padding(before) or not names.is_padding(after) { return none }
   if inside.replace(`""`, "").has('"') { return none }
   inside.replace(`""`, `"`)
 }
 
-// An invisible character that's refused in a name is refused around its quotes too.
-fn is_padding(text: Str) -> Bool {
-  visible.looks_blank(text) and text.chars.all(c => c.is_space() or not pendulum.is_refused(c))
-}
-
 spec fn has_no_repeats(accounts: [Account]) -> Bool {
   every j in 0..accounts.size {
-    every i in 0..j {
-      pendulum.account_key(accounts[i]) != pendulum.account_key(accounts[j])
-    }
+    every i in 0..j { names.key(accounts[i]) != names.key(accounts[j]) }
   }
 }

@@ -1,5 +1,6 @@
 import csv
 import ./helpers
+import ./pendulum
 
 expect parse("grace\nAda Lovelace") == ["grace", "Ada Lovelace"]
 
@@ -46,11 +47,11 @@ test "a roster gives every name in order, or else its first repeat" (lines: List
     }
   }
 
-  names = lines.map(line => line.listed).filter(name => name != "")
-  if names.is_empty() {
+  listed = lines.map(line => line.listed).filter(name => name != "")
+  if listed.is_empty() {
     expect parse(text) fails :empty
   } else {
-    expect parse(text).join("\n") == names.join("\n")
+    expect parse(text).join("\n") == listed.join("\n")
   }
 }
 

@@ -1,7 +1,6 @@
 // Reads the sheet of answers that a class hands in.
 import csv
-import unicode
-import ./pendulum { Account }
+import ./names { Account, Name }
 import ./questions { Question }
 import ./visible
 
@@ -37,9 +36,9 @@ pub data Sheet {
 pub data Column { number: Int, heading: Text }
 
 pub data Row {
-  number: Int,           // As a spreadsheet shows it.
-  name: Text,            // As it's written, but without direction marks.
-  key: Text?,            // The key of the account that it names, or none if it isn't a name.
+  number: Int,  // As a spreadsheet shows it.
+  name: Name,
+  key: Text?,            // The key of the account that it names, or none if the name is refused.
   replies: List<Reply>,  // One for each of the sheet's questions.
 }
 
@@ -105,11 +104,11 @@ fn heading_key(heading: Str) -> Text {
 fn Columns.pick(self, number: Int, cells: [Text]) -> Row {
   if cells.size != @count { fail Problem.uneven(number, cells.size, @count) }
 
-  name = unicode.trim(pendulum.without_direction_marks(cells[@account]))
+  name = names.from_cell(cells[@account])
   Row {
     number,
+    key: if name is :account(account) { names.key(account) } else { none },
     name,
-    key: Account.of(name).map(account => pendulum.account_key(account)),
     replies: @questions.map(((question, column)) => Reply { question, cell: cells[column] }),
   }
 }
@@ -122,19 +121,19 @@ pub fn Sheet.replies_of(self, account: Account) -> List<Reply> {
     result == @questions.map(question => Reply { question, cell: "" })
   }
 
-  key = pendulum.account_key(account)
+  key = names.key(account)
   if @rows.filter(row => row.key == key).last() is some(row) { return row.replies }
   @questions.map(question => Reply { question, cell: "" })
 }
 
 // What's in each of the rows that name this student, in order.
 pub spec fn Sheet.handed_in_by(self, account: Account) -> [List<Reply>] {
-  key = pendulum.account_key(account)
+  key = names.key(account)
   @rows.filter(row => row.key == key).map(row => row.replies)
 }
 
 // Returns the rows that name nobody on the roster.
 pub fn Sheet.strays(self, accounts: [Account]) -> List<Row> {
-  keys = Set.of(accounts.map(account => pendulum.account_key(account)))
+  keys = Set.of(accounts.map(account => names.key(account)))
   @rows.filter(row => not (row.key is some(key) and keys.has(key)))
 }

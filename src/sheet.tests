@@ -149,7 +149,7 @@ test "no invisible character costs a student their row, unless it's barred from 
   for c in helpers.invisible_chars() {
     sheet = parse("account,chaos\nada,first\n{before}{c}{after},last\n")
     expect cells_of(sheet, "ada") == [if helpers.is_barred(c) { "first" } else { "last" }]
-    if helpers.direction_marks.has(c) { expect sheet.rows[1].name == "Ada" }
+    if helpers.direction_marks.has(c) { expect sheet.rows[1].name == :account("Ada") }
   }
 }
 
