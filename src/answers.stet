@@ -2,55 +2,99 @@
 import parallel
 import unicode
 import ./doublings { Doubling }
-import ./motions { Motion, Observation }
+import ./motions { Motion }
 import ./names { Account }
 import ./pendulum { Pendulum }
+import ./questions { Question }
 import ./report
 import ./sweeps
 import ./swing { Push }
 
+// The brief table has only the answers to the questions, to four decimal places.
+pub type Form = full | brief
+
 data Answer {
   account: Account,
   variant: Pendulum,
-  cascade: List<Doubling>,
-  first_chaos: Observation?,
+  brackets: List<Doubling>,  // One that wasn't found, or couldn't be rounded, is left out.
+  first_chaos: Chaos?,
 }
 
-pub fn for_class(accounts: [Account]) -> Text {
+data Chaos { push: Push, coarse_rate: F64, fine_rate: F64 }
+
+pub fn for_class(accounts: [Account], form: Form) -> Text {
   // The table is made from each student's own answer, in the roster's order.
-  claim result == format(accounts.map(account => solve(account)))
+  claim result == format(accounts.map(account => solve(account, form)), form)
 
-  format(parallel.map(accounts, account => solve(account)))
+  format(parallel.map(accounts, account => solve(account, form)), form)
 }
 
-fn solve(account: Account) -> Answer {
-  claim result.account == account and result.variant == pendulum.for_account(account)
-  claim result.cascade == doublings.cascade(result.variant)
-  claim result.first_chaos?.push == sweeps.first_chaos(result.variant)
+fn solve(account: Account, form: Form) -> Answer {
+  spec own = pendulum.for_account(account)
+  claim result.account == account and result.variant == own
+  claim result.first_chaos?.push == sweeps.first_chaos(own)
   claim if result.first_chaos is some(chaos) {
-    identical(chaos, motions.observe(result.variant, chaos.push))
+    identical(chaos.coarse_rate, motions.observe(own, chaos.push).coarse.mean_growth())
+      and identical(chaos.fine_rate, motions.observe(own, chaos.push).fine.mean_growth())
   }
+
+  claim result.brackets == if form is :full { doublings.cascade(own) } else { rounded_cascade(own) }
 
   // A student who probes their own answers sees what the teacher's table says.
-  claim every doubling in result.cascade {
-    probed(account, doubling.low) == :repeating(doubling.period)
-      and probed(account, doubling.high) is :repeating(doubled)
-      and doubled == 2 * doubling.period
+  claim every bracket in result.brackets {
+    probed(account, bracket.low) == :repeating(bracket.period)
+      and probed(account, bracket.high) is :repeating(doubled)
+      and doubled == 2 * bracket.period
   }
 
-  claim if result.first_chaos is some(chaos) { probed(account, chaos.push) is :chaotic }
+  // Chaos is looked for by steps of 0.0005, so its push needs no rounding.
+  claim if result.first_chaos is some(chaos) {
+    probed(account, chaos.push) is :chaotic and chaos.push.units % 10 == 0
+  }
 
   variant = pendulum.for_account(account)
-  Answer {
-    account,
-    variant,
-    cascade: doublings.cascade(variant),
-    first_chaos: sweeps.first_chaos(variant).map(push => motions.observe(variant, push)),
+  brackets = if form is :full { doublings.cascade(variant) } else { rounded_cascade(variant) }
+  first_chaos = sweeps.observe_first_chaos(variant).map(seen => Chaos {
+    push: seen.push,
+    coarse_rate: seen.coarse.mean_growth(),
+    fine_rate: seen.fine.mean_growth(),
+  })
+
+  Answer { account, variant, brackets, first_chaos }
+}
+
+fn rounded_cascade(variant: Pendulum) -> List<Doubling> {
+  // It has each of the full table's brackets that can be rounded outward, and no other.
+  claim every found in doublings.cascade(variant) {
+    if rounded(variant, found) is some(bracket) { result.has(bracket) }
   }
+
+  claim every bracket in result {
+    any found in doublings.cascade(variant) { rounded(variant, found) == bracket }
+  }
+
+  doublings.cascade(variant).filter_map(found => rounded(variant, found))
+}
+
+fn rounded(variant: Pendulum, found: Doubling) -> Doubling? {
+  claim result == found.rounded(push => motions.observe(variant, push).motion)
+
+  found.rounded(push => motions.observe(variant, push).motion)
 }
 
 spec fn probed(account: Account, push: Push) -> Motion {
   motions.observe(pendulum.for_account(account), push).motion
+}
+
+fn Answer.bracket_for(self, question: Question) -> Doubling? {
+  // A bracket is shown under the heading for its own period, and none is withheld.
+  claim if result is some(bracket) {
+    @brackets.has(bracket) and question.doubling_from == bracket.period
+  } else {
+    every bracket in @brackets { question.doubling_from != bracket.period }
+  }
+
+  @brackets.first_where(bracket => question.doubling_from == bracket.period)
 }
 
 const legend = """
@@ -61,92 +105,63 @@ const legend = """
 
   """
 
-fn format(answers: [Answer]) -> Text {
-  var header: List<Text> = ["account", "damping", "rhythm"]
-  header.append(doubling_headings())
-  header.append(["ratio", "chaos", "rates"])
-
-  rows = [header] + answers.map(answer => answer.cells())
-  "{unicode.format_table(rows, [])}\n{legend}"
+fn format(answers: [Answer], form: Form) -> Text {
+  columns = form.columns()
+  header = columns.map(column => column.heading())
+  rows = answers.map(answer => columns.map(column => answer.cell(column, form)))
+  grid = unicode.format_table([header] + rows, [])
+  if form is :full { "{grid}\n{legend}" } else { grid }
 }
 
-fn doubling_headings() -> List<Text> { doublings.periods.map(period => "{period} -> {2 * period}") }
+type Column = account | damping | rhythm | answer(Question) | ratio | rates
 
-fn Answer.cells(self) -> List<Text> {
-  var cells: List<Text> = [@account, "{@variant.damping}", "{@variant.rhythm}"]
-  for i in 0..doublings.periods.size {
-    cells.push(@cascade.get(i).map(found => "{found.low}-{found.high}") else "undecided")
+fn Form.columns(self) -> List<Column> {
+  var columns: List<Column> = [:account, :damping, :rhythm]
+  for question in Question.all {
+    if question is :chaos { columns.push(:ratio) }
+    columns.push(:answer(question))
   }
 
-  cells.push(doublings.ratio(@cascade).map(ratio => ratio.to_fixed(1)) else "-")
-  if @first_chaos is some(chaos) {
-    rates = [chaos.coarse, chaos.fine].map(run => report.rate(run.mean_growth()))
-    cells.append(["{chaos.push}", rates.join(" ")])
-  } else {
-    cells.append(["undecided", "-"])
-  }
-
-  cells
+  columns.push(:rates)
+  columns.filter(column => self is :full or column is :account | :answer(_))
 }
 
-// A row of the brief table. A bracket is none if its rounded ends don't have the two periods.
-data BriefAnswer { account: Account, brackets: List<Doubling?>, chaos: Push? }
-
-pub fn brief_for_class(accounts: [Account]) -> Text {
-  // The table is made from each student's own answer, in the roster's order.
-  claim result == format_brief(accounts.map(account => solve_brief(account)))
-
-  format_brief(parallel.map(accounts, account => solve_brief(account)))
+fn Column.heading(self) -> Text {
+  match self {
+    :account => "account"
+    :damping => "damping"
+    :rhythm => "rhythm"
+    :answer(question) => question.heading
+    :ratio => "ratio"
+    :rates => "rates"
+  }
 }
 
-fn solve_brief(account: Account) -> BriefAnswer {
-  // It has the full table's chaotic push, and its brackets rounded outward.
-  spec own = pendulum.for_account(account)
-  claim result.account == account and result.chaos == sweeps.first_chaos(own)
-  claim result.brackets.size == doublings.cascade(own).size
-  claim every i, found in doublings.cascade(own) {
-    result.brackets[i] == found.rounded(push => motions.observe(own, push).motion)
+fn Answer.cell(self, column: Column, form: Form) -> Text {
+  match column {
+    :account => @account
+    :damping => "{@variant.damping}"
+    :rhythm => "{@variant.rhythm}"
+    :answer(question) => @written(question, form) else "undecided"
+    :ratio => doublings.ratio(@brackets).map(ratio => ratio.to_fixed(1)) else "-"
+    :rates => @first_chaos.map(chaos => chaos.rates()) else "-"
   }
-
-  // A student who probes the rounded answers sees what their headings say.
-  claim every i, rounded in result.brackets {
-    if rounded is some(bracket) {
-      probed(account, bracket.low) == :repeating(doublings.periods[i])
-        and probed(account, bracket.high) is :repeating(doubled)
-        and doubled == 2 * doublings.periods[i]
-    }
-  }
-
-  claim if result.chaos is some(push) { probed(account, push) is :chaotic and push.units % 10 == 0 }
-
-  variant = pendulum.for_account(account)
-  brackets = doublings.cascade(variant)
-    .map(found => { found.rounded(push => motions.observe(variant, push).motion) })
-
-  // Chaos is looked for by steps of 0.0005, so its push needs no rounding.
-  BriefAnswer { account, brackets, chaos: sweeps.first_chaos(variant) }
 }
 
-fn format_brief(answers: [BriefAnswer]) -> Text {
-  var header: List<Text> = ["account"]
-  header.append(doubling_headings())
-  header.push("chaos")
-
-  unicode.format_table([header] + answers.map(answer => answer.cells()), [])
+// Returns the answer to a question as a student would hand it in, or none if it wasn't found.
+fn Answer.written(self, question: Question, form: Form) -> Text? {
+  if question is :chaos { return form.show(try @first_chaos?.push) }
+  bracket = try @bracket_for(question)
+  "{form.show(bracket.low)}-{form.show(bracket.high)}"
 }
 
-fn BriefAnswer.cells(self) -> List<Text> {
-  var cells: List<Text> = [@account]
-  for i in 0..doublings.periods.size {
-    if @brackets.get(i) is some(some(bracket)) {
-      cells.push("{four_places(bracket.low)}-{four_places(bracket.high)}")
-    } else {
-      cells.push("undecided")
-    }
-  }
+fn Chaos.rates(self) -> Text { "{report.rate(@coarse_rate)} {report.rate(@fine_rate)}" }
 
-  cells.push(@chaos.map(push => "{four_places(push)}") else "undecided")
-  cells
+fn Form.show(self, push: Push) -> Text {
+  match self {
+    :full => "{push}"
+    :brief => "{four_places(push)}"
+  }
 }
 
 type BriefPush = Decimal(4)

@@ -1,12 +1,17 @@
+fn made_up(account: Account, brackets: [Doubling], chaos: Push?) -> Answer {
+  first_chaos = chaos.map(push => Chaos { push, coarse_rate: 0.2, fine_rate: 0.2 })
+  Answer { account, variant: pendulum.for_account(account), brackets, first_chaos }
+}
+
 test "what wasn't found is shown as undecided" {
   answer = Answer {
     account: "ann",
     variant: Pendulum { damping: 0.5, rhythm: 0.665 },
-    cascade: [Doubling { period: 1, low: 1.06, high: 1.0601 }],
+    brackets: [Doubling { period: 1, low: 1.06, high: 1.0601 }],
     first_chaos: none,
   }
 
-  expect format([answer]).lines()[..2] == [
+  expect format([answer], :full).lines()[..2] == [
     "account  damping   rhythm    1 -> 2           2 -> 4     4 -> 8     8 -> 16    ratio  chaos      rates",
     "ann      0.500000  0.665000  1.06000-1.06010  undecided  undecided  undecided  -      undecided  -",
   ]
@@ -14,18 +19,24 @@ test "what wasn't found is shown as undecided" {
 
 test "a full row has each bracket under its own heading, and the coarse rate before the fine" {
   variant = pendulum.for_account("ada")
-  chaos = motions.observe(variant, 1.09)
-  expect report.rate(chaos.coarse.mean_growth()) == "+0.189"
-  expect report.rate(chaos.fine.mean_growth()) == "+0.185"
+  observation = motions.observe(variant, 1.09)
+  chaos = Chaos {
+    push: 1.09,
+    coarse_rate: observation.coarse.mean_growth(),
+    fine_rate: observation.fine.mean_growth(),
+  }
 
-  cascade = [
+  expect report.rate(chaos.coarse_rate) == "+0.189"
+  expect report.rate(chaos.fine_rate) == "+0.185"
+
+  brackets = [
     Doubling { period: 1, low: 1.0, high: 1.002 },
     Doubling { period: 2, low: 1.03, high: 1.032 },
     Doubling { period: 4, low: 1.04, high: 1.042 },
     Doubling { period: 8, low: 1.045, high: 1.047 },
   ]
 
-  expect format([Answer { account: "ada", variant, cascade, first_chaos: chaos }]) == """
+  expect format([Answer { account: "ada", variant, brackets, first_chaos: chaos }], :full) == """
     account  damping   rhythm    1 -> 2           2 -> 4           4 -> 8           8 -> 16          ratio  chaos    rates
     ada      0.503833  0.666382  1.00000-1.00200  1.03000-1.03200  1.04000-1.04200  1.04500-1.04700  3.0    1.09000  +0.189 +0.185
 
@@ -38,12 +49,8 @@ test "a full row has each bracket under its own heading, and the coarse rate bef
 }
 
 test "a large class has a row for each student, in order" {
-  answers = List.filled_by(300, i => {
-    account: Account = "student{300 - i}"
-    Answer { account, variant: pendulum.for_account(account), cascade: [], first_chaos: none }
-  })
-
-  lines = format(answers).lines()
+  answers = List.filled_by(300, i => made_up("student{300 - i}", [], none))
+  lines = format(answers, each(Form.all)).lines()
   for i, answer in answers { expect lines[i + 1].starts_with("{answer.account} ") }
 }
 
@@ -52,12 +59,13 @@ test "the brief table shows what's missing as undecided, and is 80 columns at it
   second = Doubling { period: 2, low: 1.0799, high: 1.08 }
   third = Doubling { period: 4, low: 1.0999, high: 1.1 }
   fourth = Doubling { period: 8, low: 1.1098, high: 1.11 }
-  printed = format_brief([
-    BriefAnswer { account: "zoe", brackets: [first, none, third, fourth], chaos: none },
-    BriefAnswer { account: "Émilie389", brackets: [first, second], chaos: 1.1 },
-    BriefAnswer { account: "山田太郎", brackets: [], chaos: 1.0875 },
-  ])
+  answers = [
+    made_up("zoe", [first, third, fourth], none),
+    made_up("Émilie389", [first, second], 1.1),
+    made_up("山田太郎", [], 1.0875),
+  ]
 
+  printed = format(answers, :brief)
   expect printed == """
     account    1 -> 2         2 -> 4         4 -> 8         8 -> 16        chaos
     zoe        1.0600-1.0601  undecided      1.0999-1.1000  1.1098-1.1100  undecided
@@ -77,15 +85,21 @@ fn push_at(count: TenThousandths) -> Push { swing.Strength.units(10 * count) }
 test "with names of up to nine columns, no line of the brief table is wider than 80" (
   rows: [(ShortName, [(TenThousandths, TenThousandths)?; 4], TenThousandths?)],
 ) {
-  answers = rows.map(((account, ends, chaos)) => BriefAnswer {
-    account,
-    brackets: ends.map(pair => pair.map(((low, high)) => {
-      Doubling { period: 1, low: push_at(low), high: push_at(high) }
-    })),
-    chaos: chaos.map(count => push_at(count)),
+  answers = rows.map(((account, ends, chaos)) => {
+    var brackets = List<Doubling>()
+    for i, pair in ends {
+      (low, high) = pair else continue
+      brackets.push(Doubling {
+        period: doublings.periods[i],
+        low: push_at(low),
+        high: push_at(high),
+      })
+    }
+
+    made_up(account, brackets, chaos.map(count => push_at(count)))
   })
 
-  lines = format_brief(answers).lines()
+  lines = format(answers, :brief).lines()
   expect lines.size == answers.size + 1
   for line in lines { expect unicode.display_width(line) <= 80 }
 }

@@ -2,6 +2,7 @@
 import ./cycles { Period }
 import ./motions { Motion }
 import ./pendulum { Pendulum }
+import ./questions { Question }
 import ./sweeps { Range }
 import ./swing { Push, Strength }
 
@@ -9,9 +10,8 @@ import ./swing { Push, Strength }
 // slowly near a doubling, so there are usually some undecided pushes between the two.
 pub data Doubling { period: Period, low: Push, high: Push }
 
-// The periods whose doublings are looked for. Period 16 lasts for only about a dozen pushes that
-// can be written, which is too few to say much about where it ends.
-pub const periods: [Period] = [1, 2, 4, 8]
+// The periods whose doublings are looked for.
+pub const periods: List<Period> = Question.all.filter_map(question => question.doubling_from)
 
 const finest_step: Strength = 0.00001
 

@@ -156,10 +156,8 @@ fn run(command: Command) -> Text {
       observation = motions.observe(pendulum.for_account(account), push)
       "{report.heading(account)}\n{report.evidence(observation)}"
     }
-    :answers(file, layout) => {
-      accounts = read_roster(file)
-      if layout.brief { answers.brief_for_class(accounts) } else { answers.for_class(accounts) }
-    }
+    :answers(file, layout) =>
+      answers.for_class(read_roster(file), if layout.brief { :brief } else { :full })
     :mark(roster_file, sheet_file, marking) => mark_class(roster_file, sheet_file, marking)
   }
 }

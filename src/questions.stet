@@ -5,6 +5,8 @@ import ./motions { Motion }
 import ./swing { Push, Strength }
 import ./visible
 
+// The answer table has a column for each of these. Period 16 lasts for only about a dozen pushes
+// that can be written, which is too few to say much about where it ends.
 pub table Question | heading: Str | doubling_from: Period? {
   one_to_two       | "1 -> 2"     | 1
   two_to_four      | "2 -> 4"     | 2

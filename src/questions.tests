@@ -4,8 +4,8 @@ import ./helpers
 expect Question.four_to_eight.needed() == [:repeating(4), :repeating(8)]
 expect Question.chaos.needed() == [:chaotic]
 
-test "there's a question for each doubling in the answer table, under the same heading" {
-  expect Question.all.filter_map(question => question.doubling_from) == doublings.periods
+test "four doublings are looked for, and each one's heading gives its periods" {
+  expect doublings.periods == [1, 2, 4, 8]
   for i, period in doublings.periods {
     expect Question.all[i].heading == "{period} -> {2 * period}"
   }

@@ -1,6 +1,6 @@
 // Sweeps the push strength over a range.
 import parallel
-import ./motions { Motion }
+import ./motions { Motion, Observation }
 import ./pendulum { Pendulum }
 import ./runs
 import ./swing { Push, Strength }
@@ -81,6 +81,23 @@ pub fn first_chaos(pendulum: Pendulum) -> Push? {
     }
   }
 
+  observe_first_chaos(pendulum)?.push
+}
+
+// Returns that same push with its evidence.
+pub fn observe_first_chaos(pendulum: Pendulum) -> Observation? {
+  claim if result is some(first) {
+    is_searched(first.push)
+      and first.motion is :chaotic
+      and identical(first, motions.observe(pendulum, first.push))
+  }
+
+  claim every push: Push {
+    if is_searched(push) and motions.observe(pendulum, push).motion is :chaotic {
+      result is some(first) and first.push <= push
+    }
+  }
+
   for done, push in class_range.pushes() {
     invariant every earlier: Push {
       if is_searched(earlier) and earlier.units < 104_000 + 50 * done {
@@ -88,7 +105,8 @@ pub fn first_chaos(pendulum: Pendulum) -> Push? {
       }
     }
 
-    if motions.observe(pendulum, push).motion is :chaotic { return push }
+    observation = motions.observe(pendulum, push)
+    if observation.motion is :chaotic { return observation }
   }
 
   none
