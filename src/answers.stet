@@ -34,8 +34,8 @@ fn solve(account: Account, form: Form) -> Answer {
   claim result.account == account and result.variant == own
   claim result.first_chaos?.push == sweeps.first_chaos(own)
   claim if result.first_chaos is some(chaos) {
-    identical(chaos.coarse_rate, motions.observe(own, chaos.push).coarse.mean_growth())
-      and identical(chaos.fine_rate, motions.observe(own, chaos.push).fine.mean_growth())
+    identical(chaos.coarse_rate, motions.observe(own, chaos.push).coarse.rate())
+      and identical(chaos.fine_rate, motions.observe(own, chaos.push).fine.rate())
   }
 
   claim result.brackets == if form is :full { doublings.cascade(own) } else { rounded_cascade(own) }
@@ -56,8 +56,8 @@ fn solve(account: Account, form: Form) -> Answer {
   brackets = if form is :full { doublings.cascade(variant) } else { rounded_cascade(variant) }
   first_chaos = sweeps.observe_first_chaos(variant).map(seen => Chaos {
     push: seen.push,
-    coarse_rate: seen.coarse.mean_growth(),
-    fine_rate: seen.fine.mean_growth(),
+    coarse_rate: seen.coarse.rate(),
+    fine_rate: seen.fine.rate(),
   })
 
   Answer { account, variant, brackets, first_chaos }

@@ -22,8 +22,8 @@ test "a full row has each bracket under its own heading, and the coarse rate bef
   observation = motions.observe(variant, 1.09)
   chaos = Chaos {
     push: 1.09,
-    coarse_rate: observation.coarse.mean_growth(),
-    fine_rate: observation.fine.mean_growth(),
+    coarse_rate: observation.coarse.rate(),
+    fine_rate: observation.fine.rate(),
   }
 
   expect report.rate(chaos.coarse_rate) == "+0.189"

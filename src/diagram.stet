@@ -71,7 +71,7 @@ pub fn draw(rows: [Row], width: Width) -> Text {
   text += line("push", axis.ruler(), "motion", "rate", width)
   for row in rows {
     verdict = report.verdict(row.motion)
-    text += line("{row.push}", plot(row, axis), verdict, report.rate(row.growth), width)
+    text += line("{row.push}", plot(row, axis), verdict, report.rate(row.rate), width)
   }
 
   "{text}\n{legend}"

@@ -1,10 +1,10 @@
 test "each kind of motion has its own marks, at its angles" {
   band = List.filled(4, -1.0) + List.filled(5, -0.5) + List.filled(10, 1.0)
   rows = [
-    Row { push: 1.0, motion: :repeating(1), growth: -2.0, angles: [0.0] },
-    Row { push: 1.1, motion: :repeating(2), growth: -0.25, angles: [-0.5, 0.5] },
-    Row { push: 1.2, motion: :undecided, growth: 0.0, angles: [-0.75, 0.25, 0.25] },
-    Row { push: 1.3, motion: :chaotic, growth: 0.5, angles: band },
+    Row { push: 1.0, motion: :repeating(1), rate: -2.0, angles: [0.0] },
+    Row { push: 1.1, motion: :repeating(2), rate: -0.25, angles: [-0.5, 0.5] },
+    Row { push: 1.2, motion: :undecided, rate: 0.0, angles: [-0.75, 0.25, 0.25] },
+    Row { push: 1.3, motion: :chaotic, rate: 0.5, angles: band },
   ]
 
   expect draw(rows, 25) == """
@@ -23,13 +23,13 @@ test "each kind of motion has its own marks, at its angles" {
 }
 
 test "a lone point is drawn in the middle" {
-  row = Row { push: 0, motion: :repeating(1), growth: -2.0, angles: [0.0] }
+  row = Row { push: 0, motion: :repeating(1), rate: -2.0, angles: [0.0] }
   expect plot(row, Axis.fitting([row], 25)) == "{" ".repeat(12)}o{" ".repeat(12)}"
 }
 
 test "the axis holds any angles, at any width" (first: i16, others: List<i16>, width: Width) {
   angles = (others + [first]).map(n => F64(n) / 10_000.0)
-  axis = Axis.fitting([Row { push: 1, motion: :chaotic, growth: 0.5, angles }], width)
+  axis = Axis.fitting([Row { push: 1, motion: :chaotic, rate: 0.5, angles }], width)
   expect axis.ruler().size == width and axis.labels().size == width
   expect axis.labels().words().count() == 3
   for angle in angles {

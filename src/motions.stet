@@ -7,7 +7,7 @@ import ./swing { Push }
 pub type Motion = repeating(Period) | chaotic | undecided
 
 // Separation counts as growing above this rate, which multiplies it by 13 in a stretch.
-pub const least_growth = 0.01
+pub const growing_rate = 0.01
 
 // A verdict with its evidence. Only this module can make one, so the two always belong together.
 pub type Observation {
@@ -17,23 +17,20 @@ pub type Observation {
   pub readonly motion: Motion,
 }
   claim @coarse.step_size == :coarse and @fine.step_size == :fine
+  // SPEC.md's rules for a verdict are these two. They go both ways, so a verdict is neither guessed
+  // nor withheld, and anything else stays undecided.
+  //
   // A reported period is the smallest that repeats within tolerance, at both step sizes.
-  claim if @motion is :repeating(period) {
-    is_smallest_period(@coarse, period) and is_smallest_period(@fine, period)
-  }
-  // Motion is called chaotic only when separation keeps growing at both step sizes.
-  claim if @motion is :chaotic { grew_throughout(@coarse) and grew_throughout(@fine) }
-  // A motion that was seen to repeat is never called chaotic.
-  claim if @motion is :chaotic { never_repeats(@coarse) and never_repeats(@fine) }
-  // These two go both ways, so a verdict is neither guessed nor withheld. The rest is undecided.
   claim every period: Period {
     (@motion == :repeating(period)) == (settled_on(@coarse, period) and settled_on(@fine, period))
   }
+  // Motion is called chaotic only when separation keeps growing at both step sizes, and no cycle
+  // was seen at either.
   claim (@motion is :chaotic) == (is_chaotic(@coarse) and is_chaotic(@fine))
   // A run that has settled is given its own cycle's rate, whatever the verdict.
   claim has_cycle_rate(@coarse) and has_cycle_rate(@fine)
   // A motion that's called repeating is never shown a rate of zero or more.
-  claim if @motion is :repeating(_) { @coarse.mean_growth() < 0.0 and @fine.mean_growth() < 0.0 }
+  claim if @motion is :repeating(_) { @coarse.rate() < 0.0 and @fine.rate() < 0.0 }
 
 // The specs spell out the numbers that README.md promises, so that a change to one is noticed.
 spec fn is_smallest_period(run: Run, period: Int) -> Bool {
@@ -47,11 +44,11 @@ spec fn settled_on(run: Run, period: Period) -> Bool {
     and runs.cycle_rate(run, period) < 0.0
 }
 
-// Probe shows both the mean of a run's rates and the least of them.
+// Probe shows both of these rates.
 spec fn has_cycle_rate(run: Run) -> Bool {
   period = run.period() else return true
   rate = runs.cycle_rate(run, period)
-  run.growth == [rate] and run.mean_growth() == rate
+  run.rate() == rate and run.slowest_rate() == rate
 }
 
 spec fn is_chaotic(run: Run) -> Bool { grew_throughout(run) and never_repeats(run) }
@@ -61,7 +58,7 @@ spec fn never_repeats(run: Run) -> Bool {
 }
 
 spec fn grew_throughout(run: Run) -> Bool {
-  run.growth.size == 8 and every growth in run.growth { growth > 0.01 }
+  run.stretch_rates.size == 8 and every rate in run.stretch_rates { rate > 0.01 }
 }
 
 pub fn observe(pendulum: Pendulum, push: Push) -> Observation uses nothing {
@@ -89,7 +86,7 @@ fn judge(coarse: Run, fine: Run) -> Motion {
 fn shows_chaos(run: Run) -> Bool {
   claim result == is_chaotic(run)
 
-  run.growth.size == runs.judged_stretches
-    and run.growth.all(growth => growth > least_growth)
+  run.stretch_rates.size == runs.judged_stretches
+    and run.stretch_rates.all(rate => rate > growing_rate)
     and cycles.smallest_period(run.samples, runs.tolerance) is none
 }

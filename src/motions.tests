@@ -40,7 +40,7 @@ test "up to the strongest push, both runs find the cycle that a separate program
   observation = observe(ada, push)
   expect observation.motion == :repeating(period)
   for run in [observation.coarse, observation.fine] {
-    expect run.mean_growth().is_near(rate, 0.02)
+    expect run.rate().is_near(rate, 0.02)
     cycle = run.samples[..period]
     expect cycle.any(sample => states.any(state => swing.distance(sample, state) < 1e-3))
   }
@@ -53,9 +53,7 @@ test "both runs of a chaotic motion separate at the rate that a separate program
   expect observation.motion == :chaotic
 
   // Two programs follow different chaotic paths, so their averages agree only roughly.
-  for run in [observation.coarse, observation.fine] {
-    expect run.mean_growth().is_near(rate, 0.1 * rate)
-  }
+  for run in [observation.coarse, observation.fine] { expect run.rate().is_near(rate, 0.1 * rate) }
 }
 
 test "chaos that would die out after 6,144 pushes still counts" {
@@ -67,10 +65,10 @@ test "right at a doubling, the motion is undecided" {
   expect observe(textbook, 1.06637).motion == :undecided  // The cycle loses stability at 1.066374.
 }
 
-fn made_up(cycle_length: Int, growth: [F64]) -> Run {
+fn made_up(cycle_length: Int, stretch_rates: [F64]) -> Run {
   samples = List.filled_by(256, i => State { angle: 0.0, speed: F64(i % cycle_length) })
-  push_growth = growth.last_items(1).flat_map(last => List.filled(256, last))
-  Run { step_size: :coarse, discarded: 256, samples, push_growth, growth }
+  push_rates = stretch_rates.last_items(1).flat_map(last => List.filled(256, last))
+  Run { step_size: :coarse, discarded: 256, samples, push_rates, stretch_rates }
 }
 
 const growing = [0.5; 8]
@@ -85,10 +83,10 @@ test "step sizes that disagree leave the motion undecided" {
 }
 
 test "one stretch without growth, at either step size, rules out chaos" {
-  var growth = growing
-  growth[each(0..8)] = each(0.01, -0.1, F64.nan())
-  expect judge(made_up(256, growth), made_up(256, growing)) == :undecided
-  expect judge(made_up(256, growing), made_up(256, growth)) == :undecided
+  var rates = growing
+  rates[each(0..8)] = each(0.01, -0.1, F64.nan())
+  expect judge(made_up(256, rates), made_up(256, growing)) == :undecided
+  expect judge(made_up(256, growing), made_up(256, rates)) == :undecided
 }
 
 test "growth that wasn't watched for long enough isn't chaos" {

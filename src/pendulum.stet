@@ -27,7 +27,7 @@ fn for_key(key: Str) -> Pendulum {
   }
 }
 
-// One account always gets the same pendulum, however its name is typed.
+// SPEC.md's rule that one account always gets the same pendulum, however its name is typed.
 pub proof fn same_account_same_pendulum(a: Account, b: Account) {
   require names.key(a) == names.key(b)
 

@@ -26,8 +26,8 @@ pub fn verdict(motion: Motion) -> Text {
 }
 
 // Returns a rate of separation, always with its sign.
-pub fn rate(growth: F64) -> Text {
-  if growth < 0.0 { growth.to_fixed(3) } else { "+{growth.to_fixed(3)}" }
+pub fn rate(value: F64) -> Text {
+  if value < 0.0 { value.to_fixed(3) } else { "+{value.to_fixed(3)}" }
 }
 
 pub fn evidence(observation: Observation) -> Text {
@@ -50,8 +50,7 @@ fn run_table(observation: Observation) -> Text {
 
 fn run_row(run: Run) -> List<Text> {
   period: Text = if run.period() is some(period) { "{period}" } else { "-" }
-  slowest = run.growth.min_by(growth => growth) else panic("a run has at least one stretch")
-  ["{run.step_size.steps}", "{run.discarded}", period, rate(run.mean_growth()), rate(slowest)]
+  ["{run.step_size.steps}", "{run.discarded}", period, rate(run.rate()), rate(run.slowest_rate())]
 }
 
 // Lists one cycle, or a few samples if there's none.

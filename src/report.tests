@@ -44,9 +44,9 @@ test "the evidence for an undecided push shows how the step sizes disagree" {
 }
 
 test "a run's row has the mean and the least of its stretches, wherever that is" {
-  var growth = List.filled(8, 0.5)
-  growth[each(0..8)] = -0.3
-  run = Run { step_size: :fine, discarded: 5888, samples: [], push_growth: [], growth }
+  var stretch_rates = List.filled(8, 0.5)
+  stretch_rates[each(0..8)] = -0.3
+  run = Run { step_size: :fine, discarded: 5888, samples: [], push_rates: [], stretch_rates }
   expect run_row(run) == ["128", "5888", "-", "+0.400", "-0.300"]
 }
 

@@ -18,12 +18,13 @@ const loose_tolerance = 1e-3
 // How far from the pendulum its twin starts.
 const nudge = 1e-8
 
+// A rate says how quickly nearby starts separate: by a factor of e^rate with each push.
 pub data Run {
   step_size: StepSize,
-  discarded: Int,          // The number of pushes before the samples.
-  samples: List<State>,    // The state after each push of the last stretch.
-  push_growth: List<F64>,  // For each of those pushes, ln(separation's growth).
-  growth: List<F64>,       // Its mean in each judged stretch, or if settled, just the cycle's rate.
+  discarded: Int,            // The number of pushes before the samples.
+  samples: List<State>,      // The state after each push of the last stretch.
+  push_rates: List<F64>,     // The rate in each of those pushes.
+  stretch_rates: List<F64>,  // The mean rate in each of the last stretches, up to judged_stretches.
 }
 
 // Returns the period, if the motion has settled into a stable cycle.
@@ -38,35 +39,44 @@ pub fn Run.period(self) -> Period? {
   if cycles.smallest_period(@samples, loose_tolerance) != period { return none }
 
   // Just past a doubling, the motion can linger on the old cycle, which is no longer stable.
-  if @cycle_growth(period) < 0.0 { period } else { none }
+  if @rate_over_cycles(period) < 0.0 { period } else { none }
 }
 
-// Returns the mean growth over the last stretch's latest whole cycles. Separation grows in some
+// Returns the mean rate over the last stretch's latest whole cycles. Separation grows in some
 // pushes of a cycle and shrinks in others, so a part of one would skew the mean.
-fn Run.cycle_growth(self, period: Period) -> F64 {
+fn Run.rate_over_cycles(self, period: Period) -> F64 {
   claim identical(result, cycle_rate(self, period))
 
-  mean(@push_growth[@push_growth.size % period..])
+  mean(@push_rates[@push_rates.size % period..])
 }
 
 // The mean over the latest whole cycles of the last stretch, as many as fit.
 pub spec fn cycle_rate(run: Run, period: Period) -> F64 {
   opaque
 
-  whole_cycles = run.push_growth.size / period
-  pushes = run.push_growth.last_items(whole_cycles * period)
+  whole_cycles = run.push_rates.size / period
+  pushes = run.push_rates.last_items(whole_cycles * period)
   pushes.sum() / F64(pushes.size)
 }
 
-// Returns how quickly nearby starts separate: an estimate of the Lyapunov exponent, per push.
-pub fn Run.mean_growth(self) -> F64 {
-  claim if @growth is [only] and only < 0.0 { result == only }
+// Returns an estimate of the Lyapunov exponent, per push. Once a run has settled, its earlier
+// stretches were early motion, so only its cycle counts.
+pub fn Run.rate(self) -> F64 {
+  claim if @period() is some(period) { result == cycle_rate(self, period) }
 
-  mean(@growth)
+  if @period() is some(period) { @rate_over_cycles(period) } else { mean(@stretch_rates) }
+}
+
+// Returns the rate of the slowest stretch, or the cycle's rate if the run has settled.
+pub fn Run.slowest_rate(self) -> F64 {
+  claim if @period() is some(period) { result == cycle_rate(self, period) }
+
+  if @period() is some(period) { return @rate_over_cycles(period) }
+  @stretch_rates.min_by(rate => rate) else panic("a run has at least one stretch")
 }
 
 fn mean(values: [F64]) -> F64 {
-  // The proof that cycle_growth equals cycle_rate needs this spelled out.
+  // The proof that rate_over_cycles equals cycle_rate needs this spelled out.
   claim identical(result, values.sum() / F64(values.size))
 
   values.sum() / F64(values.size)
@@ -80,29 +90,27 @@ pub fn follow(pendulum: Pendulum, push: Push, step_size: StepSize) -> Run {
 
   // Early motion is always discarded, and a run only stops early once it has settled.
   claim result.samples.size == 256 and 256 <= result.discarded <= 23 * 256
-  claim result.push_growth.size == 256
-  claim if result.period() is none { result.discarded == 23 * 256 and result.growth.size == 8 }
-  claim if result.period() is some(period) { result.growth == [cycle_rate(result, period)] }
+  claim result.push_rates.size == 256
+  claim if result.period() is none {
+    result.discarded == 23 * 256 and result.stretch_rates.size == 8
+  }
 
   simulator = Simulator.new(pendulum, push, step_size)
   var twins = Twins.new()
   _ = twins.watch_stretch(simulator)
 
-  var run = Run { step_size, discarded: 0, samples: [], push_growth: [], growth: [] }
+  var run = Run { step_size, discarded: 0, samples: [], push_rates: [], stretch_rates: [] }
   for stretch in 1..most_stretches {
     // The run hasn't settled yet, and holds only its latest stretches.
-    invariant run.period() is none and run.growth.size == min(stretch - 1, 8)
+    invariant run.period() is none and run.stretch_rates.size == min(stretch - 1, 8)
 
-    (samples, push_growth) = twins.watch_stretch(simulator)
+    (samples, push_rates) = twins.watch_stretch(simulator)
     run.discarded = stretch * stretch_length
     run.samples = samples
-    run.growth.push(mean(push_growth))
-    run.push_growth = push_growth
-    if run.growth.size > judged_stretches { _ = run.growth.remove(0) }
-    if run.period() is some(period) {
-      run.growth = [run.cycle_growth(period)]  // The earlier stretches were early motion.
-      break
-    }
+    run.stretch_rates.push(mean(push_rates))
+    run.push_rates = push_rates
+    if run.stretch_rates.size > judged_stretches { _ = run.stretch_rates.remove(0) }
+    if run.period() is not none { break }
   }
 
   run
@@ -115,15 +123,15 @@ fn Twins.new() -> Twins {
   Twins { state: swing.start, twin: State { ..swing.start, angle: swing.start.angle + nudge } }
 }
 
-// Returns the stretch's samples, and ln(separation's growth) in each of its pushes.
+// Returns the stretch's samples, and the rate in each of its pushes.
 fn Twins.watch_stretch(edit self, simulator: Simulator) -> (List<State>, List<F64>) {
-  var samples = List<State>(), push_growth = List<F64>()
+  var samples = List<State>(), push_rates = List<F64>()
   for _ in 0..stretch_length {
-    push_growth.push(@take_push(simulator).ln())
+    push_rates.push(@take_push(simulator).ln())
     samples.push(@state)
   }
 
-  (samples, push_growth)
+  (samples, push_rates)
 }
 
 // Returns the factor by which the separation grew. The twin is then moved back to a nudge away, in

@@ -6,22 +6,22 @@ test "at rest, separation shrinks at the rate that the damping gives" {
   run = follow(even, 0, each(StepSize.all))
   expect run.period() == 1
   expect run.discarded == stretch_length
-  expect run.growth.size == 1
-  expect run.growth[0].is_near(-0.5 / 2.0 * tau / 0.666667, 0.002)
+  expect run.stretch_rates.size == 1
+  expect run.rate().is_near(-0.5 / 2.0 * tau / 0.666667, 0.002)
 }
 
 test "a slow wobble is given time to die away" {
   run = follow(even, 1.066, :coarse)
   expect run.period() == 1
   expect run.discarded > stretch_length
-  expect run.growth.size == 1
+  expect run.slowest_rate() == run.rate()
 }
 
 test "a run that never settles keeps only its last stretches" {
   run = follow(even, 1.105, :coarse)
   expect run.period() is none
   expect run.discarded == 5888 and run.samples.size == 256
-  expect run.growth.size == 8 and run.growth.all(growth => growth > 0.5)
+  expect run.stretch_rates.size == 8 and run.stretch_rates.all(rate => rate > 0.5)
 }
 
 test "the samples are the states that follow the discarded pushes" {
@@ -39,15 +39,23 @@ test "the samples are the states that follow the discarded pushes" {
   expect run.samples == states[run.discarded..]
 }
 
+// The run has to be judged on just these rates: its cycle's, or those of its last stretches.
+fn expect_rates(run: Run, rates: [F64]) {
+  if run.period() is none { expect run.stretch_rates == rates } else { expect rates.size == 1 }
+  expect run.rate() == rates.sum() / F64(rates.size)
+  expect rates.has(run.slowest_rate()) and rates.all(rate => rate >= run.slowest_rate())
+}
+
 test "separation is judged over the last 8 stretches, or the last one if the run settled" {
   push: Push = each(1.066, 1.105)
   run = follow(even, push, :coarse)
 
   simulator = Simulator.new(even, push, :coarse)
-  var twins = Twins.new(), growth = List<F64>()
-  for _ in 0..run.discarded / 256 + 1 { growth.push(mean(twins.watch_stretch(simulator).1)) }
+  var twins = Twins.new(), rates = List<F64>()
+  for _ in 0..run.discarded / 256 + 1 { rates.push(mean(twins.watch_stretch(simulator).1)) }
 
-  expect run.growth == growth.last_items(if push == 1.066 { 1 } else { 8 })
+  expect run.stretch_rates == rates[1..].last_items(8)
+  expect_rates(run, rates.last_items(if push == 1.066 { 1 } else { 8 }))
 }
 
 test "the twin is put back 1e-8 away after each push" (pendulum: Pendulum, push: Push) {
@@ -59,10 +67,10 @@ test "the twin is put back 1e-8 away after each push" (pendulum: Pendulum, push:
   }
 }
 
-fn wobbling(size: F64, growth: F64) -> Run {
+fn wobbling(size: F64, rate: F64) -> Run {
   samples = List.filled_by(256, i => State { angle: 0.0, speed: F64(i % 2) * size })
-  push_growth = List.filled(256, growth)
-  Run { step_size: :coarse, discarded: 256, samples, push_growth, growth: [growth] }
+  push_rates = List.filled(256, rate)
+  Run { step_size: :coarse, discarded: 256, samples, push_rates, stretch_rates: [rate] }
 }
 
 test "a faint wobble isn't trusted as a doubled cycle" {
@@ -81,12 +89,19 @@ test "a cycle of any length is trusted by the sign of its rate over whole cycles
 
   // The pushes of a cycle are far from its rate, so a part of one can outweigh all the rest.
   swing_size = each(-2.0, 2.0)
-  push_growth = List.filled_by(256, i => {
+  push_rates = List.filled_by(256, i => {
     rate + swing_size * (F64(i % period) - F64(period - 1) / 2.0)
   })
 
   samples = List.filled_by(256, i => State { angle: 0.0, speed: F64(i % period) })
-  run = Run { step_size: :fine, discarded: 256, samples, push_growth, growth: [mean(push_growth)] }
+  run = Run {
+    step_size: :fine,
+    discarded: 256,
+    samples,
+    push_rates,
+    stretch_rates: [mean(push_rates)],
+  }
+
   expect (run.period() == period) == (rate < 0.0)
 }
 
@@ -143,7 +158,7 @@ test "in the windows of chaos, every cycle gets its true rate" {
       period = run.period() else continue
       periods.add(period)
       rate = floquet_rate(Simulator.new(ada, push, step_size), run.samples.last_items(period))
-      expect run.mean_growth().is_near(rate, 0.0005)  // That's half of the last digit that's shown.
+      expect run.rate().is_near(rate, 0.0005)  // That's half of the last digit that's shown.
     }
   }
 
@@ -159,7 +174,7 @@ test "the steadiest cycles are within README.md's limit of their true rate" {
 
   // At 1.545 the fine run has period 3, and the coarse run lands on a less steady cycle.
   expect rate.is_near(-2.375, 0.001) or (push == 1.545 and step_size == :coarse)
-  expect run.mean_growth().is_near(rate, 0.02)
+  expect run.rate().is_near(rate, 0.02)
 }
 
 // Returns the pushes discarded and the rates, by README.md's rules and with none of Run's code.
@@ -183,15 +198,20 @@ fn plain_run(pendulum: Pendulum, push: Push) -> (Int, List<F64>) {
   (5888, List.filled_by(8, i => logs[(16 + i) * 256..(17 + i) * 256].sum() / 256.0))
 }
 
+fn expect_plain_run(pendulum: Pendulum, push: Push) {
+  run = follow(pendulum, push, :coarse)
+  (discarded, rates) = plain_run(pendulum, push)
+  expect run.discarded == discarded
+  expect_rates(run, rates)
+}
+
 test "a run stops as soon as its cycle's rate is below zero" {
   // At each of these, a mean over 256 pushes is still above zero by then.
   push: Push = each(1.08909, 1.09084, 1.09178, 1.09671, 1.09672)
-  run = follow(ada, push, :coarse)
-  expect (run.discarded, run.growth) == plain_run(ada, push)
+  expect_plain_run(ada, push)
 }
 
 test "any run has the rates that the rules give" (pendulum: Pendulum, push: Push) {
   set_time_limit(120s)
-  run = follow(pendulum, push, :coarse)
-  expect (run.discarded, run.growth) == plain_run(pendulum, push)
+  expect_plain_run(pendulum, push)
 }

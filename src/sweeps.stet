@@ -32,7 +32,7 @@ pub fn Range.pushes(self) -> List<Push> {
 }
 
 // What a diagram needs to know about one push.
-pub data Row { push: Push, motion: Motion, growth: F64, angles: List<F64> }
+pub data Row { push: Push, motion: Motion, rate: F64, angles: List<F64> }
 
 // Every push begins from the same start, so a row doesn't depend on the others.
 pub fn sweep(pendulum: Pendulum, range: Range) -> List<Row> {
@@ -49,8 +49,8 @@ pub fn sweep(pendulum: Pendulum, range: Range) -> List<Row> {
 fn row_at(pendulum: Pendulum, push: Push) -> Row {
   // A row's rate and points come from the fine run: one cycle, or else the whole last stretch.
   spec fine = motions.observe(pendulum, push).fine
-  claim identical(result.growth, fine.mean_growth())
-  claim if result.motion is :repeating(period) { result.growth == runs.cycle_rate(fine, period) }
+  claim identical(result.rate, fine.rate())
+  claim if result.motion is :repeating(period) { result.rate == runs.cycle_rate(fine, period) }
   claim result.angles.size == if result.motion is :repeating(period) { period } else { 256 }
   claim every i, angle in result.angles { identical(angle, fine.samples[i].angle) }
 
@@ -60,7 +60,7 @@ fn row_at(pendulum: Pendulum, push: Push) -> Row {
   Row {
     push,
     motion: observation.motion,
-    growth: run.mean_growth(),
+    rate: run.rate(),
     angles: run.samples[..count].map(sample => sample.angle),
   }
 }
