@@ -87,20 +87,19 @@ fn Marker.judge(self, probes: [Probe], needed: [Motion]) -> Mark {
     if probe.motion is not :undecided and probe.motion != needed[i] { return :wrong }
   }
 
-  if probes.any(probe => @is_far(probe.push)) { return :far }
-
-  // A doubling past the end of the road is another cycle's, in a window of chaos.
-  if probes is [low, _] and low.push > @road_end() { return :far }
+  if @is_far(probes) { return :far }
   if probes is [low, high] and high.push - low.push > @within { return :wide }
   if probes.any(probe => probe.motion is :undecided) { :undecided } else { :right }
 }
 
 // The same verdicts turn up again beyond the road to chaos, so they aren't enough.
-fn Marker.is_far(self, push: Push) -> Bool {
-  push < sweeps.class_range.from or push > @road_end() + @within
-}
+fn Marker.is_far(self, probes: [Probe]) -> Bool {
+  road_end = @first_chaos else sweeps.class_range.to
 
-fn Marker.road_end(self) -> Push { @first_chaos else sweeps.class_range.to }
+  // A doubling past the end of the road is another cycle's, in a window of chaos.
+  if probes is [low, _] and low.push > road_end { return true }
+  probes.any(probe => probe.push < sweeps.class_range.from or probe.push > road_end + @within)
+}
 
 pub fn Paper.score(self) -> Int { @answers.count(answer => answer.mark is :right) }
 

@@ -11,6 +11,8 @@ fn Marker.mark_of(self, question: Question, cell: Str) -> Mark {
   @mark(Reply { question, cell }).mark
 }
 
+fn Marker.is_far_alone(self, push: Push) -> Bool { @is_far([Probe { push, motion: :chaotic }]) }
+
 expect ada.mark_of(each(Question.all), each("", " \u{a0}\u{200b}")) == :blank
 expect ada.mark_of(each(Question.all), each("?", "1.08-1.07", "1.09e0")) == :unreadable
 
@@ -45,13 +47,13 @@ test "the tolerance sets how wide a bracket may be, and how far past chaos" {
   expect strict.mark_of(:one_to_two, "1.0723-1.0725") == :right
   expect strict.mark_of(:one_to_two, "1.0723-1.07251") == :wide
   expect lenient.mark_of(:one_to_two, "1.07-1.08") == :right
-  expect not strict.is_far(1.0902) and strict.is_far(1.09021)
-  expect not lenient.is_far(1.1) and lenient.is_far(1.10001)
+  expect not strict.is_far_alone(1.0902) and strict.is_far_alone(1.09021)
+  expect not lenient.is_far_alone(1.1) and lenient.is_far_alone(1.10001)
 }
 
 test "with no chaotic push in the table, the road ends at 1.11" {
   marker = Marker { ..ada, first_chaos: none }
-  expect not marker.is_far(1.111) and marker.is_far(1.11101)
+  expect not marker.is_far_alone(1.111) and marker.is_far_alone(1.11101)
 }
 
 // The verdicts are made up, so that a bracket can be anywhere.
