@@ -93,34 +93,21 @@ fn read_sheet(file: cli.FileOrDash) -> Sheet {
   sheet.parse(text)
 }
 
+fn read_class(roster_file: cli.FileOrDash, sheet_file: cli.FileOrDash) -> (List<Account>, Sheet) {
+  if roster_file.path() is none and sheet_file.path() is none {
+    fail error.other("the roster and the sheet can't both be standard input")
+  }
+
+  (read_roster(roster_file), read_sheet(sheet_file))
+}
+
 // Returns none if it isn't UTF-8.
 fn read_text(file: cli.FileOrDash) -> Text? {
   reader = io.reader_or_stdin(file.path())
   reader.read_all().into_text()
 }
 
-fn mark_class(roster_file: cli.FileOrDash, sheet_file: cli.FileOrDash, marking: Marking) -> Text {
-  if roster_file.path() is none and sheet_file.path() is none {
-    fail error.other("the roster and the sheet can't both be standard input")
-  }
-
-  accounts = read_roster(roster_file)
-  handed_in = read_sheet(sheet_file)
-  for column in handed_in.ignored {
-    heading = system.unquoted_line(column.heading)
-    Log.line("chaoslab: column {column.number} is ignored, since it isn't a question: {heading}")
-  }
-
-  for row in handed_in.strays(accounts) {
-    name = row.name.shown()
-    hint: LogLine = match row.name {
-      :account(_) | :refused(_, :blank) => ""
-      :refused(_, refusal) => ", and {refusal}"
-    }
-
-    Log.line("chaoslab: row {row.number} is left out, since {name} isn't on the roster{hint}")
-  }
-
+fn mark_class(accounts: [Account], handed_in: Sheet, marking: Marking) -> Text {
   papers = marks.for_class(accounts, handed_in, marking.within)
   if marking.csv { return gradebook.as_csv(handed_in.questions, papers) }
   gradebook.as_text(handed_in.questions, papers)
@@ -158,7 +145,11 @@ fn run(command: Command) -> Text {
     }
     :answers(file, layout) =>
       answers.for_class(read_roster(file), if layout.brief { :brief } else { :full })
-    :mark(roster_file, sheet_file, marking) => mark_class(roster_file, sheet_file, marking)
+    :mark(roster_file, sheet_file, marking) => {
+      (accounts, handed_in) = read_class(roster_file, sheet_file)
+      for warning in handed_in.warnings(accounts) { Log.line("chaoslab: {warning}") }
+      mark_class(accounts, handed_in, marking)
+    }
   }
 }
 

@@ -1,5 +1,6 @@
 // Reads the sheet of answers that a class hands in.
 import csv
+import system
 import ./names { Account, Name }
 import ./questions { Question }
 import ./visible
@@ -22,6 +23,28 @@ Problem is Shown {
       :repeated(heading) => "the sheet has the heading {heading} twice"
       :uneven(row, cells, headings) =>
         "row {row} of the sheet should have {headings} cells, like the headings, but has {cells}"
+    }
+  }
+}
+
+// A part of an accepted sheet that isn't marked.
+pub type Warning = ignored(Column) | stray(row: Int, Name)
+
+pub Warning is Shown {
+  fn text(self) -> LogLine {
+    match self {
+      :ignored(column) => {
+        heading = system.unquoted_line(column.heading)
+        "column {column.number} is ignored, since it isn't a question: {heading}"
+      }
+      :stray(row, name) => {
+        hint: LogLine = match name {
+          :account(_) | :refused(_, :blank) => ""
+          :refused(_, refusal) => ", and {refusal}"
+        }
+
+        "row {row} is left out, since {name.shown()} isn't on the roster{hint}"
+      }
     }
   }
 }
@@ -132,8 +155,14 @@ pub spec fn Sheet.handed_in_by(self, account: Account) -> [List<Reply>] {
   @rows.filter(row => row.key == key).map(row => row.replies)
 }
 
-// Returns the rows that name nobody on the roster.
-pub fn Sheet.strays(self, accounts: [Account]) -> List<Row> {
+// Returns the ignored columns, and then the rows that name nobody on the roster.
+pub fn Sheet.warnings(self, accounts: [Account]) -> List<Warning> {
+  var warnings = @ignored.map(column => Warning.ignored(column))
   keys = Set.of(accounts.map(account => names.key(account)))
-  @rows.filter(row => not (row.key is some(key) and keys.has(key)))
+  for row in @rows {
+    is_listed = row.key is some(key) and keys.has(key)
+    if not is_listed { warnings.push(:stray(row.number, row.name)) }
+  }
+
+  warnings
 }

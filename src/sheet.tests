@@ -141,7 +141,22 @@ test "each row goes to its student, is a stray, or is skipped" (lines: List<Line
     if line.student == "nobody" { strays.push(i + 2) }
   }
 
-  expect sheet.strays(class).map(row => row.number) == strays
+  warned = sheet.warnings(class).filter_map(warning => {
+    :stray(row, _) = warning else return none
+    row
+  })
+
+  expect warned == strays
+}
+
+test "columns are warned of before rows, and only a control character gets a hint" {
+  sheet = parse("account,chaos,My\tnotes\nAl B,1,\nada,1,\n\u{202e},1,\na\tb,1,\n")
+  expect sheet.warnings(["ada"]).map(warning => "{warning}") == [
+    "column 3 is ignored, since it isn't a question: My\tnotes",
+    `row 2 is left out, since "Al B" isn't on the roster`,
+    `row 4 is left out, since "\xe2\x80\xae" isn't on the roster`,
+    `row 5 is left out, since "a\x09b" isn't on the roster, and has the control character U+0009`,
+  ]
 }
 
 test "no invisible character costs a student their row, unless it's barred from names" {
