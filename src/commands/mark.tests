@@ -3,11 +3,27 @@ import ../main { refused_with, with_tool }
 
 const every_heading = "account,1 -> 2,2 -> 4,4 -> 8,8 -> 16,chaos\n"
 
-fn expect_ada_marks(options: Str, cells: Str, stdout: Str) {
+// A roster and a sheet, which `mark` is given as files unless `piped` names one.
+data Class { roster: Text, sheet: Text, piped: Piped = :neither }
+
+type Piped = neither | roster | sheet
+
+fn Class.expect_marks(self, stdout: Str, stderr: Str = "", options: Str = "") {
   with_tool(() => {
-    write_file("sheet.csv", "{every_heading}ada,{cells}\n")
-    expect run_command("mark - sheet.csv {options}", input: "ada\n") == CommandResult { stdout }
+    write_file("roster.txt", @roster)
+    write_file("sheet.csv", @sheet)
+    run = match @piped {
+      :neither => run_command("mark roster.txt sheet.csv {options}")
+      :roster => run_command("mark - sheet.csv {options}", input: @roster)
+      :sheet => run_command("mark roster.txt - {options}", input: @sheet)
+    }
+
+    expect run == CommandResult { stdout, stderr }
   })
+}
+
+fn ada_alone(cells: Str) -> Class {
+  Class { roster: "ada\n", sheet: "{every_heading}ada,{cells}\n", piped: :roster }
 }
 
 test "mark gives every student a line, and says whose bracket was borrowed" with scenarios {
@@ -29,11 +45,8 @@ test "mark gives every student a line, and says whose bracket was borrowed" with
 
     """
 
-  with_tool(() => {
-    write_file("roster.txt", "ada\ngrace\nalan\n")
-    write_file("sheet.csv", "{every_heading}{rows}")
-    expect run_command("mark roster.txt sheet.csv") == CommandResult { stdout }
-  })
+  class = Class { roster: "ada\ngrace\nalan\n", sheet: "{every_heading}{rows}" }
+  class.expect_marks(stdout)
 }
 
 test "the needed verdicts aren't enough if an answer is far or wide" with scenarios {
@@ -48,7 +61,7 @@ test "the needed verdicts aren't enough if an answer is far or wide" with scenar
 
     """
 
-  expect_ada_marks("", "1.072-1.073,1.46-1.47,1.0875-1.08851,1.0889-1.0888,1.09101", stdout)
+  ada_alone("1.072-1.073,1.46-1.47,1.0875-1.08851,1.0889-1.0888,1.09101").expect_marks(stdout)
 }
 
 test "mark takes a tolerance, and accepts chaos before the table's" with scenarios {
@@ -64,7 +77,7 @@ test "mark takes a tolerance, and accepts chaos before the table's" with scenari
     """
 
   cells = "1.0724-1.0725,1.085-1.086,1.08825-1.089,1.0888-1.0889,1.0892"
-  expect_ada_marks("--within 0.0002", cells, stdout)
+  ada_alone(cells).expect_marks(stdout, options: "--within 0.0002")
 }
 
 test "a doubling in a window of chaos is far, even within the tolerance" with scenarios {
@@ -77,14 +90,12 @@ test "a doubling in a window of chaos is far, even within the tolerance" with sc
 
     """
 
-  with_tool(() => {
-    write_file("roster.txt", "rv176\n")
-    write_file(
-      "sheet.csv",
-      "account,4 -> 8,8 -> 16,chaos\nrv176,1.079-1.0802,1.08327-1.08328,1.083\n",
-    )
-    expect run_command("mark roster.txt sheet.csv --within 0.002") == CommandResult { stdout }
-  })
+  class = Class {
+    roster: "rv176\n",
+    sheet: "account,4 -> 8,8 -> 16,chaos\nrv176,1.079-1.0802,1.08327-1.08328,1.083\n",
+  }
+
+  class.expect_marks(stdout, options: "--within 0.002")
 }
 
 test "invisible characters in an answer don't make it unreadable" with scenarios {
@@ -96,11 +107,8 @@ test "invisible characters in an answer don't make it unreadable" with scenarios
     """
 
   rows = "ada,,1.08\nada\u{200e},\u{200e}1.072\u{2060}-1.0\u{200b}73,1.09\u{200b}\n"
-  with_tool(() => {
-    write_file("roster.txt", "Ada\u{200f}\n")
-    write_file("sheet.csv", "account,1 -> 2,chaos\n{rows}")
-    expect run_command("mark roster.txt sheet.csv") == CommandResult { stdout }
-  })
+  class = Class { roster: "Ada\u{200f}\n", sheet: "account,1 -> 2,chaos\n{rows}" }
+  class.expect_marks(stdout)
 }
 
 test "mark prints CSV for a gradebook" with scenarios {
@@ -119,11 +127,8 @@ test "mark prints CSV for a gradebook" with scenarios {
 
     """
 
-  with_tool(() => {
-    write_file("roster.txt", "Lovelace, Ada\nada\n")
-    write_file("sheet.csv", written)
-    expect run_command("mark roster.txt sheet.csv --csv") == CommandResult { stdout }
-  })
+  class = Class { roster: "Lovelace, Ada\nada\n", sheet: written }
+  class.expect_marks(stdout, options: "--csv")
 }
 
 test "mark reads a spreadsheet's CSV, and warns of a row that names nobody" with scenarios {
@@ -150,11 +155,8 @@ test "mark reads a spreadsheet's CSV, and warns of a row that names nobody" with
 
     """
 
-  with_tool(() => {
-    write_file("roster.txt", "Ada\ngrace\n")
-    expect run_command("mark roster.txt -", input: "{rows.join("\r\n")}\r\n")
-      == CommandResult { stdout, stderr }
-  })
+  class = Class { roster: "Ada\ngrace\n", sheet: "{rows.join("\r\n")}\r\n", piped: :sheet }
+  class.expect_marks(stdout, stderr)
 }
 
 test "a heading may have any arrow, and one that's ignored gets a warning" with scenarios {
@@ -166,15 +168,12 @@ test "a heading may have any arrow, and one that's ignored gets a warning" with 
     """
 
   stderr = "chaoslab: column 5 is ignored, since it isn't a question: caos\n"
-  with_tool(() => {
-    write_file("roster.txt", "ada\n")
-    write_file(
-      "sheet.csv",
-      "account,1 → 2,2 –> 4,4—>8,caos\nada,1.072-1.073,1.085-1.086,1.088-1.0885,1.09\n",
-    )
+  class = Class {
+    roster: "ada\n",
+    sheet: "account,1 → 2,2 –> 4,4—>8,caos\nada,1.072-1.073,1.085-1.086,1.088-1.0885,1.09\n",
+  }
 
-    expect run_command("mark roster.txt sheet.csv") == CommandResult { stdout, stderr }
-  })
+  class.expect_marks(stdout, stderr)
 }
 
 test "a roster's quoted names are matched with the sheet's rows" with scenarios {
@@ -196,25 +195,19 @@ test "a roster's quoted names are matched with the sheet's rows" with scenarios 
     `"""Doc"" Brown",unreadable,0`,
   ]
 
-  with_tool(() => {
-    write_file("roster.txt", "{names.join("\n")}\n")
-    write_file("sheet.csv", "{rows.join("\n")}\n")
-    expect run_command("mark roster.txt sheet.csv --csv")
-      == CommandResult { stdout: "{marked.join("\n")}\n" }
-  })
+  class = Class { roster: "{names.join("\n")}\n", sheet: "{rows.join("\n")}\n" }
+  class.expect_marks("{marked.join("\n")}\n", options: "--csv")
 }
 
 test "a pasted name with a direction mark keeps its row, and is shown without the mark"
     with scenarios {
   set_time_limit(120s)
-  with_tool(() => {
-    for name in ["Ada", "Ada\u{200f}"] {
-      write_file("roster.txt", "{name}\n")
-      write_file("sheet.csv", "account,chaos\nada,1.08\nada\u{200e},1.09\n")
-      expect run_command("mark roster.txt sheet.csv")
-        == CommandResult { stdout: "account  chaos  score\nAda      right  1\n" }
-    }
-  })
+  class = Class {
+    roster: each("Ada\n", "Ada\u{200f}\n"),
+    sheet: "account,chaos\nada,1.08\nada\u{200e},1.09\n",
+  }
+
+  class.expect_marks("account  chaos  score\nAda      right  1\n")
 }
 
 test "a row with a refused name doesn't replace the student's own" with scenarios {
@@ -226,14 +219,12 @@ test "a row with a refused name doesn't replace the student's own" with scenario
 
     """
 
-  with_tool(() => {
-    write_file("roster.txt", "ada\n")
-    write_file(
-      "sheet.csv",
-      "account,1 -> 2,Notes\nada,1.072-1.073,\n\u{202e}ada,1.07-1.071,again\n",
-    )
-    expect run_command("mark roster.txt sheet.csv") == CommandResult { stdout, stderr }
-  })
+  class = Class {
+    roster: "ada\n",
+    sheet: "account,1 -> 2,Notes\nada,1.072-1.073,\n\u{202e}ada,1.07-1.071,again\n",
+  }
+
+  class.expect_marks(stdout, stderr)
 }
 
 test "a sheet that can't be used is refused, with no marks and no warnings" with scenarios {
