@@ -1,3 +1,5 @@
+import ./helpers { textbook }
+
 const wide = Range { from: 1, to: 1.1, step: 0.001 }
 
 // Has period 2 up to `last`, then `gap` undecided pushes, and then `next`.
@@ -73,7 +75,7 @@ test "the textbook pendulum's brackets hold the pushes where its cycles lose sta
   // A separate program found each cycle by Newton's method, with 400 steps per push, and solved for
   // a Floquet multiplier of -1. Taylor gives 1.0663, 1.0793, 1.0821 and 1.0827.
   exact = [1.066374, 1.079315, 1.082085, 1.082679]
-  found = cascade(Pendulum { damping: 0.5, rhythm: 0.666667 })
+  found = cascade(textbook)
   expect found.map(doubling => doubling.period) == [1, 2, 4, 8]
   for i, doubling in found {
     expect F64(doubling.low) < exact[i] < F64(doubling.high)

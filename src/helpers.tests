@@ -1,5 +1,12 @@
-// Lists of characters, for the tests that try every one of a kind.
+// The pendulums that several tests use, and lists of characters for those that try all of a kind.
 import unicode
+import ./pendulum { Pendulum }
+
+// The pendulum of the account ada.
+pub const ada = Pendulum { damping: 0.503833, rhythm: 0.666382 }
+
+// The pendulum in chapter 12 of Taylor's Classical Mechanics.
+pub const textbook = Pendulum { damping: 0.5, rhythm: 0.666667 }
 
 // Returns every character that has a Unicode property.
 pub fn chars_with(property: Str) -> List<Char> {

@@ -1,11 +1,8 @@
 import ./doublings
+import ./helpers
 
 // The answer table gives ada the chaotic push 1.09.
-const ada = Marker {
-  variant: Pendulum { damping: 0.503833, rhythm: 0.666382 },
-  first_chaos: 1.09,
-  within: 0.001,
-}
+const ada_marker = Marker { variant: helpers.ada, first_chaos: 1.09, within: 0.001 }
 
 fn Marker.mark_of(self, question: Question, cell: Str) -> Mark {
   @mark(Reply { question, cell }).mark
@@ -13,8 +10,8 @@ fn Marker.mark_of(self, question: Question, cell: Str) -> Mark {
 
 fn Marker.is_far_alone(self, push: Push) -> Bool { @is_far([Probe { push, motion: :chaotic }]) }
 
-expect ada.mark_of(each(Question.all), each("", " \u{a0}\u{200b}")) == :blank
-expect ada.mark_of(each(Question.all), each("?", "1.08-1.07", "1.09e0")) == :unreadable
+expect ada_marker.mark_of(each(Question.all), each("", " \u{a0}\u{200b}")) == :blank
+expect ada_marker.mark_of(each(Question.all), each("?", "1.08-1.07", "1.09e0")) == :unreadable
 
 test "an answer gets the first mark that applies" {
   cases: List<(Question, Text, Mark)> = [
@@ -38,12 +35,13 @@ test "an answer gets the first mark that applies" {
     (:chaos, "1.094", :wrong),  // It's in a window of period 10.
   ]
 
-  (question, cell, mark) = cases[each(0..18)]
-  expect ada.mark_of(question, cell) == mark
+  (question, cell, mark) = each(cases)
+  expect ada_marker.mark_of(question, cell) == mark
 }
 
 test "the tolerance sets how wide a bracket may be, and how far past chaos" {
-  (strict, lenient) = (Marker { ..ada, within: 0.0002 }, Marker { ..ada, within: 0.01 })
+  (strict, lenient) =
+    (Marker { ..ada_marker, within: 0.0002 }, Marker { ..ada_marker, within: 0.01 })
   expect strict.mark_of(:one_to_two, "1.0723-1.0725") == :right
   expect strict.mark_of(:one_to_two, "1.0723-1.07251") == :wide
   expect lenient.mark_of(:one_to_two, "1.07-1.08") == :right
@@ -52,7 +50,7 @@ test "the tolerance sets how wide a bracket may be, and how far past chaos" {
 }
 
 test "with no chaotic push in the table, the road ends at 1.11" {
-  marker = Marker { ..ada, first_chaos: none }
+  marker = Marker { ..ada_marker, first_chaos: none }
   expect not marker.is_far_alone(1.111) and marker.is_far_alone(1.11101)
 }
 
@@ -61,7 +59,7 @@ test "a bracket is far once it begins past chaos, unless it's wrong" (
   within: Tolerance,
   has_chaos: Bool,
 ) {
-  marker = Marker { ..ada, first_chaos: if has_chaos { 1.09 } else { none }, within }
+  marker = Marker { ..ada_marker, first_chaos: if has_chaos { 1.09 } else { none }, within }
   end: Push = if has_chaos { 1.09 } else { 1.11 }
   needed = Question.eight_to_sixteen.needed()
   cases: List<(Push, Motion, Mark)> = [

@@ -1,7 +1,5 @@
+import ./helpers { ada, textbook }
 import ./swing { State }
-
-// The pendulum in chapter 12 of Taylor's Classical Mechanics.
-const textbook = Pendulum { damping: 0.5, rhythm: 0.666667 }
 
 test "the textbook's pendulum moves as the textbook says" {
   expect observe(textbook, 0.9).motion == :repeating(1)
@@ -18,12 +16,10 @@ test "a pendulum that goes over the top once per push is repeating" {
   expect observe(textbook, 1.4).motion == :repeating(1)
 }
 
-// The periods, rates and states in the next two tests come from a separate program. It took 1,000
-// steps per push by the 3/8 rule, and measured separation by the linearized equation, with no twin.
-const ada = Pendulum { damping: 0.503833, rhythm: 0.666382 }
-
 fn at(angle: F64, speed: F64) -> State { State { angle, speed } }
 
+// The periods, rates and states in the next two tests come from a separate program. It took 1,000
+// steps per push by the 3/8 rule, and measured separation by the linearized equation, with no twin.
 test "up to the strongest push, both runs find the cycle that a separate program finds" {
   // Where a row has two states, they're on a cycle and on its mirror image. The step size decides
   // which of those a run lands on, in the separate program too.
@@ -36,7 +32,7 @@ test "up to the strongest push, both runs find the cycle that a separate program
     (3, 1, -2.376, [at(0.435247, 3.217127), at(1.327270, 1.060941)]),
   ]
 
-  (push, period, rate, states) = cycles_found[each(0..6)]
+  (push, period, rate, states) = each(cycles_found)
   observation = observe(ada, push)
   expect observation.motion == :repeating(period)
   for run in [observation.coarse, observation.fine] {
@@ -48,7 +44,7 @@ test "up to the strongest push, both runs find the cycle that a separate program
 
 test "both runs of a chaotic motion separate at the rate that a separate program finds" {
   rates: List<(Push, F64)> = [(1.09, 0.194), (1.105, 0.714), (1.75, 1.182), (2.9, 1.070)]
-  (push, rate) = rates[each(0..4)]
+  (push, rate) = each(rates)
   observation = observe(ada, push)
   expect observation.motion == :chaotic
 
@@ -76,15 +72,15 @@ const growing = [0.5; 8]
 test "step sizes that disagree leave the motion undecided" {
   kinds = [made_up(2, [-0.5]), made_up(4, [-0.5]), made_up(256, growing), made_up(256, [0.0; 8])]
   verdicts: List<Motion> = [:repeating(2), :repeating(4), :chaotic, :undecided]
-  coarse = each(0..4)
-  fine = each(0..4)
+  coarse = each(0..kinds.size)
+  fine = each(0..kinds.size)
   expected = if coarse == fine { verdicts[coarse] } else { :undecided }
   expect judge(kinds[coarse], kinds[fine]) == expected
 }
 
 test "one stretch without growth, at either step size, rules out chaos" {
   var rates = growing
-  rates[each(0..8)] = each(0.01, -0.1, F64.nan())
+  rates[each(0..growing.size)] = each(0.01, -0.1, F64.nan())
   expect judge(made_up(256, rates), made_up(256, growing)) == :undecided
   expect judge(made_up(256, growing), made_up(256, rates)) == :undecided
 }

@@ -30,7 +30,7 @@ test "the evidence for an undecided push shows how the step sizes disagree" {
     (1.08909, "64 1280 24 -0.005 -0.005", "128 512 48 -0.028 -0.028"),  // The periods differ.
   ]
 
-  (push, coarse, fine) = cases[each(0..3)]
+  (push, coarse, fine) = each(cases)
   observation = probe(push)
   lines = evidence(observation).lines().map(line => line.words().list().join(" "))
   expect lines[0] == "Push {push}: undecided"
@@ -45,7 +45,7 @@ test "the evidence for an undecided push shows how the step sizes disagree" {
 
 test "a run's row has the mean and the least of its stretches, wherever that is" {
   var stretch_rates = List.filled(8, 0.5)
-  stretch_rates[each(0..8)] = -0.3
+  stretch_rates[each(0..stretch_rates.size)] = -0.3
   run = Run { step_size: :fine, discarded: 5888, samples: [], push_rates: [], stretch_rates }
   expect run_row(run) == ["128", "5888", "-", "+0.400", "-0.300"]
 }

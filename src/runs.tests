@@ -1,9 +1,8 @@
 import math { tau }
-
-const even = Pendulum { damping: 0.5, rhythm: 0.666667 }
+import ./helpers { ada, textbook }
 
 test "at rest, separation shrinks at the rate that the damping gives" {
-  run = follow(even, 0, each(StepSize.all))
+  run = follow(textbook, 0, each(StepSize.all))
   expect run.period() == 1
   expect run.discarded == stretch_length
   expect run.stretch_rates.size == 1
@@ -11,14 +10,14 @@ test "at rest, separation shrinks at the rate that the damping gives" {
 }
 
 test "a slow wobble is given time to die away" {
-  run = follow(even, 1.066, :coarse)
+  run = follow(textbook, 1.066, :coarse)
   expect run.period() == 1
   expect run.discarded > stretch_length
   expect run.slowest_rate() == run.rate()
 }
 
 test "a run that never settles keeps only its last stretches" {
-  run = follow(even, 1.105, :coarse)
+  run = follow(textbook, 1.105, :coarse)
   expect run.period() is none
   expect run.discarded == 5888 and run.samples.size == 256
   expect run.stretch_rates.size == 8 and run.stretch_rates.all(rate => rate > 0.5)
@@ -27,9 +26,9 @@ test "a run that never settles keeps only its last stretches" {
 test "the samples are the states that follow the discarded pushes" {
   push: Push = each(0.5, 1.066, 1.105, 3)
   step_size = each(StepSize.all)
-  run = follow(even, push, step_size)
+  run = follow(textbook, push, step_size)
 
-  simulator = Simulator.new(even, push, step_size)
+  simulator = Simulator.new(textbook, push, step_size)
   var state = State { angle: 0.0, speed: 1.9 }, states = List<State>()
   for _ in 0..run.discarded + 256 {
     state = simulator.after_push([state, state])[0]
@@ -48,9 +47,9 @@ fn expect_rates(run: Run, rates: [F64]) {
 
 test "separation is judged over the last 8 stretches, or the last one if the run settled" {
   push: Push = each(1.066, 1.105)
-  run = follow(even, push, :coarse)
+  run = follow(textbook, push, :coarse)
 
-  simulator = Simulator.new(even, push, :coarse)
+  simulator = Simulator.new(textbook, push, :coarse)
   var twins = Twins.new(), rates = List<F64>()
   for _ in 0..run.discarded / 256 + 1 { rates.push(mean(twins.watch_stretch(simulator).1)) }
 
@@ -104,8 +103,6 @@ test "a cycle of any length is trusted by the sign of its rate over whole cycles
 
   expect (run.period() == period) == (rate < 0.0)
 }
-
-const ada = Pendulum { damping: 0.503833, rhythm: 0.666382 }
 
 // Returns how one push from `state` moves a small offset, by the slope between two nearby starts.
 fn carried(simulator: Simulator, state: State, offset: State) -> State {

@@ -1,7 +1,7 @@
-const even = Pendulum { damping: 0.5, rhythm: 0.665 }
+const round_numbers = Pendulum { damping: 0.5, rhythm: 0.665 }
 
 fn after_pushes(push: Push, step_size: StepSize, count: Int) -> State {
-  simulator = Simulator.new(even, push, step_size)
+  simulator = Simulator.new(round_numbers, push, step_size)
   var state = start
   for _ in 0..count { state = simulator.after_push([state, start])[0] }
   state
