@@ -2,7 +2,6 @@
 import cli
 import error
 import io
-import system
 import ./answers
 import ./diagram
 import ./gradebook
@@ -76,9 +75,6 @@ fn read_account(argument: Str) -> Account {
 
   match names.from_argument(argument) {
     :account(account) => account
-    // An argument's stray bytes arrive as made-up characters, which a message shouldn't name.
-    :refused(_, _) if system.raw_name_bytes(argument).into_text() is none =>
-      fail cli.invalid("chaoslab", "ACCOUNT: isn't UTF-8 text")
     :refused(_, refusal) => fail cli.invalid("chaoslab", "ACCOUNT: {refusal}")
   }
 }

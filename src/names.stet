@@ -1,4 +1,5 @@
 // Decides what's an account name, why anything else is refused, and which names are one account.
+import system
 import unicode
 import ./visible
 
@@ -15,19 +16,24 @@ pub fn Name.shown(self) -> Str {
   }
 }
 
-pub type Refusal = blank | control(Char)
+pub type Refusal = blank | not_utf8 | control(Char)
 
 pub Refusal is Shown {
   fn text(self) -> LogLine {
     match self {
       :blank => "is blank"
+      :not_utf8 => "isn't UTF-8 text"
       :control(c) => "has the control character U+{Int(c).hex(4).upper_ascii()}"
     }
   }
 }
 
 // Reads a name on the command line, which keeps its outer spaces.
-pub fn from_argument(argument: Str) -> Name { judge(without_direction_marks(argument)) }
+pub fn from_argument(argument: Str) -> Name {
+  // An argument's stray bytes arrive as made-up characters, which a message shouldn't name.
+  typed = system.raw_name_bytes(argument).into_text() else return :refused(argument, :not_utf8)
+  judge(without_direction_marks(typed))
+}
 
 // Reads a name in a roster or a sheet, which loses them.
 pub fn from_cell(cell: Str) -> Name { judge(unicode.trim(without_direction_marks(cell))) }

@@ -29,7 +29,11 @@ test "just the barred characters get a name refused, and just the direction mark
     c = Char.of(u32(code)) else continue
     name: Text = "a{c}"
     if helpers.is_barred(c) {
-      expect from_argument(name) == :refused(name, :control(c))
+      expect from_cell("{name}a") == :refused("{name}a", :control(c))
+
+      // In an argument, these stand for bytes that aren't UTF-8.
+      expect from_argument(name)
+        == :refused(name, if code >= 0x10fe80 { :not_utf8 } else { :control(c) })
     } else {
       shown: Text = if helpers.direction_marks.has(c) { "a" } else { name }
       expect from_argument(name) == :account(shown)
@@ -42,3 +46,7 @@ test "a cell loses its outer spaces, but an argument keeps them" {
   expect from_argument("\u{200e} Ada ") == :account(" Ada ")
   expect from_argument("Ada\t") == :refused("Ada\t", :control('\t'))
 }
+
+// This is how an argument arrives if it really has the character U+10FE80.
+expect from_argument("a\u{10fef4}\u{10fe8f}\u{10feba}\u{10fe80}")
+  is :refused(_, :control('\u{10fe80}'))
